@@ -1,8 +1,14 @@
 // A compressed index of car trips, which counts those that followed an exact run of streets.
+//
+// Add trips to a Builder, and finish it to get an Index. A *passage* is one time that a trip drove
+// every segment of a route consecutively, so a trip that drives the route twice makes two.
 
 pub module
 
-import ./core/network
+import ./core/network { check_route, is_drivable }
+import ./core/records { Records, Visits }
+import ./core/suffixes
+import ./core/transform { Trips }
 
 // One direction of a street, as in `Road { from: 4, to: 7 }`, where 4 and 7 are junctions.
 pub type Road = network.Road
@@ -12,3 +18,74 @@ pub type Segment = network.Segment
 
 // Why a trip or a route can't be driven: `empty`, `unknown_segment(at)` or `disconnected(at)`.
 pub type RouteError = network.RouteError
+
+// The most that the roads, the trips and all of the trips' segments can add up to, since the index
+// numbers them in 32 bits.
+pub const capacity = suffixes.max_text_size
+
+// Adding the trip would take the index over its `capacity`.
+pub data Full {}
+
+Full is Shown {
+  fn text(self) -> Text {
+    "an index holds at most {capacity} roads, trips and trip segments"
+  }
+}
+
+// Collects the trips for an index.
+pub type Builder { roads: List<Road>, trips: Trips, room: Int }
+  claim @room <= capacity - @roads.size - @trips.ends.size - @trips.visits.size
+
+pub fn Builder.new(take roads: List<Road>) -> Builder {
+  claim result.roads == old roads and result.room == capacity - result.roads.size
+  claim result.trips.visits.size == 0 and result.trips.ends.size == 0
+
+  room = capacity - roads.size
+  Builder { roads, trips: Trips {}, room }
+}
+
+// Adds a trip. One that's refused changes nothing, so the caller can go on to the next.
+pub fn Builder.add(edit self, trip: [Segment]) fails RouteError | Full {
+  claim succeeds == (is_drivable(@roads, trip) and trip.size < old @room)
+  claim if fails { identical(self, old self) }
+  claim if succeeds {
+    @trips.visits == old @trips.visits + trip
+      and @trips.ends == old @trips.ends + [u32(@trips.visits.size)]
+      and @room == old @room - trip.size - 1
+      and @roads == old @roads
+  }
+
+  check_route(@roads, trip)
+  if trip.size >= @room { fail Full {} }
+  @room -= trip.size + 1
+  @trips.visits.extend(trip)
+  @trips.ends.push(u32(@trips.visits.size))
+}
+
+pub fn Builder.finish(take self) -> Index {
+  Builder { roads, trips, .. } = take self
+  transformed = transform.transform(trips, roads.size)
+  Index { roads, records: Records(transformed) }
+}
+
+// The trips, in compressed form. An index never changes.
+pub type Index { roads: List<Road>, records: Records }
+
+// The memory that the index's data takes, including its copy of the roads.
+pub fn Index.size_in_bytes(self) -> Int { 16 * @roads.size + @records.size_in_bytes() }
+
+// Finds the passages along a route. A route that can be driven but never was has none.
+pub fn Index.follow(self, route: [Segment]) -> Passages fails RouteError {
+  from self
+  claim succeeds == is_drivable(@roads, route)
+
+  check_route(@roads, route)
+  var visits = @records.all_visits(route[0])
+  for next in route[1..] { visits = @records.turn(visits, next) }
+  Passages { index: self, visits }
+}
+
+// The passages along one route. It borrows the index, and takes no other memory.
+pub type Passages { index: read Index, visits: Visits }
+
+pub fn Passages.count(self) -> Size { @visits.count() }

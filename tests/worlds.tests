@@ -1,0 +1,53 @@
+// Networks and trips for the tests.
+
+import random
+import tripindex { Builder, Index, Road, Segment }
+
+pub data World { roads: List<Road>, trips: List<List<Segment>> }
+
+pub fn World.index(self) -> Index {
+  var builder = Builder(@roads)
+  for trip in @trips { builder.add(trip) }
+  builder.finish()
+}
+
+// Roads that all start and end at one junction, so that any list of them can be driven.
+pub fn loops(road_count: Size, take trips: List<List<Segment>>) -> World {
+  World { roads: List.filled(road_count, Road { from: 0, to: 0 }), trips }
+}
+
+// A few junctions, so that loops, dead ends, parallel roads and repeated trips are all common.
+pub fn random_world(edit rng: random.Rng) -> World {
+  junctions = rng.between(1, 5)
+  roads = List.filled_by(rng.between(1, 10), _ => {
+    Road { from: rng.below(junctions), to: rng.below(junctions) }
+  })
+
+  var world = World { roads, trips: [] }
+  for _ in 0..rng.below(if rng.chance(0.2) { 120 } else { 12 }) {
+    trip = world.random_route(edit rng)
+    world.trips.push(trip)
+  }
+
+  world
+}
+
+// Often starts as a part of some trip, since few long walks would otherwise have been driven.
+pub fn World.random_route(self, edit rng: random.Rng) -> List<Segment> {
+  var route: List<Segment> = [u32(rng.below(@roads.size))]
+  if rng.chance(0.6) and rng.choice(@trips) is some(trip) {
+    start = if rng.chance(0.5) { 0 } else { rng.below(trip.size) }
+    route = trip[start..rng.between(start + 1, trip.size)].list()
+  }
+
+  for _ in 0..rng.below(if rng.chance(0.5) { 2 } else { 12 }) {
+    next = rng.choice(@exits(route[route.size - 1])) else break
+    route.push(next)
+  }
+
+  route
+}
+
+pub fn World.exits(self, segment: Segment) -> List<Segment> {
+  List.filled_by(@roads.size, at => u32(at)).filter(next => @roads[next].from == @roads[segment].to)
+}
