@@ -8,7 +8,7 @@ pub module
 import ./core/network { check_route, is_drivable }
 import ./core/records { Records, Visits }
 import ./core/suffixes
-import ./core/transform { Trips }
+import ./core/transform { Trips, trip_end }
 
 // One direction of a street, as in `Road { from: 4, to: 7 }`, where 4 and 7 are junctions.
 pub type Road = network.Road
@@ -89,3 +89,25 @@ pub fn Index.follow(self, route: [Segment]) -> Passages fails RouteError {
 pub type Passages { index: read Index, visits: Visits }
 
 pub fn Passages.count(self) -> Size { @visits.count() }
+
+// Where a route's passages went next.
+pub data NextTurns {
+  // The turns that were taken, with the most common first, and equal ones in order of segment.
+  turns: List<Turn>,
+  // How many trips ended at the route's last segment.
+  ended: Size,
+}
+
+pub data Turn { segment: Segment, count: Size }
+
+pub fn Passages.next_turns(self) -> NextTurns {
+  tested claim result.turns.sum(turn => turn.count) + result.ended == @count()
+
+  var turns = List<Turn>(), ended: Size = 0
+  @index.records.each_next(@visits, (segment, count) => {
+    if segment == trip_end { ended = count } else { turns.push(Turn { segment, count }) }
+  })
+
+  turns.sort_by(turn => -turn.count)
+  NextTurns { turns, ended }
+}

@@ -91,6 +91,15 @@ pub fn Records.turn(self, visits: Visits, next: Segment) -> Visits {
   Visits { segment: next, start: u32(arrival + start), end: u32(arrival + end) }
 }
 
+// Reports each segment, or `trip_end`, that some of the visits went to next, and how many did.
+pub fn Records.each_next(self, visits: Visits, report: fn(Segment, Size)) {
+  if visits.count() == 0 { return }
+  record = @record(visits.segment)
+  for choice, count in record.runs().counts(visits.start, visits.end) {
+    if count > 0 { report(record.next(u32(choice)), count) }
+  }
+}
+
 // `bytes` starts with the record, and goes on past its end.
 type Record { bytes: [u8] }
 

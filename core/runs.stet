@@ -139,6 +139,29 @@ pub inline fn Runs.ranks(self, choice: u32, start: u32, end: u32) -> (Int, Int) 
   (before_start, @scan(edit place, edit count, choice, end))
 }
 
+// Returns how often each choice comes from `start` up to `end`.
+pub fn Runs.counts(self, start: u32, end: u32) -> List<Int> {
+  require start <= end
+
+  var counts = List.filled(@choice_count, 0)
+  @add_ranks(edit counts, end, 1)
+  @add_ranks(edit counts, start, -1)
+  counts
+}
+
+// Adds `sign` times the number of items before `target` that are each choice.
+inline fn Runs.add_ranks(self, edit counts: [Int], target: u32, sign: Int) {
+  block = @block_of(target, 0)
+  for choice in 0..@choice_count { counts[choice] += sign * @count_before(block, choice) }
+
+  var place = @start_of(block)
+  while place.position < target {
+    (choice, length) = @run_at(place.bit)
+    counts[choice] += sign * min(length, target - place.position)
+    place = Place { bit: place.bit + @run_bits, position: place.position + length }
+  }
+}
+
 // Moves to the run that reaches `target`, and returns how often the choice comes before `target`.
 inline fn Runs.scan(self, edit place: Place, edit count: Int, choice: u32, target: u32) -> Int {
   loop {

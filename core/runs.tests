@@ -46,12 +46,26 @@ test "ranks agree with counting from the start" (seed: u32) {
   }
 }
 
+test "the counts in a range agree with counting from the start" (seed: u32) {
+  var rng = random.new(seed)
+  choice_count = rng.between(1, 9)
+  runs = random_runs(edit rng, choice_count)
+  bytes = written(runs, choice_count)
+  for _ in 0..5 {
+    (start, end) = random_range(edit rng, runs)
+    expect Runs(bytes, u32(choice_count)).counts(start, end) == List.filled_by(choice_count, at => {
+      plain_rank(runs, u32(at), end) - plain_rank(runs, u32(at), start)
+    })
+  }
+}
+
 test "every range is right, on both sides of each checkpoint" {
   runs = List.filled_by(each(31, 32, 33, 64, 97), at => Run { choice: u32(at % 2), length: 1 })
   bytes = written(runs, 2)
   for end in 0..=runs.size {
     for start in 0..=end {
       expect Runs(bytes, 2).ranks(1, u32(start), u32(end)) == (start / 2, end / 2)
+      expect Runs(bytes, 2).counts(u32(start), u32(end))[1] == end / 2 - start / 2
     }
   }
 }
