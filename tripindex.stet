@@ -5,6 +5,7 @@
 
 pub module
 
+import ./core/division { covers, is_enough_or_flagged }
 import ./core/network { check_route, is_drivable }
 import ./core/records { Records, Visits }
 import ./core/suffixes
@@ -83,6 +84,23 @@ pub fn Index.follow(self, route: [Segment]) -> Passages fails RouteError {
   var visits = @records.all_visits(route[0])
   for next in route[1..] { visits = @records.turn(visits, next) }
   Passages { index: self, visits }
+}
+
+// A part of a route, `route[start..end]`, with the `count` of its passages. If `is_thin`, it's a
+// single segment that has too few.
+pub type Piece = division.Piece
+
+// Divides a route into the fewest pieces that each have at least `min_passages`. A segment that has
+// fewer even by itself becomes a thin piece. Among equal divisions, earlier pieces are the longest.
+pub fn Index.divide(self, route: [Segment], min_passages: Int) -> List<Piece> fails RouteError {
+  claim succeeds == is_drivable(@roads, route)
+  claim if succeeds { covers(result, route.size) }
+  claim if succeeds {
+    every piece in result { is_enough_or_flagged(piece, min_passages) }
+  }
+
+  check_route(@roads, route)
+  division.divide(@records, route, min_passages)
 }
 
 // The passages along one route. It borrows the index, and takes no other memory.

@@ -25,3 +25,21 @@ pub fn turns(trips: [List<u32>], route: [u32]) -> List<(u32, Int)> {
 
   counts.into_list().sorted_by(((segment, times)) => (-times, segment))
 }
+
+// Tries every division, without assuming that a long piece is a good choice. A single segment is
+// always a piece, since it either has enough passages or is flagged.
+pub fn fewest_pieces(trips: [List<u32>], route: [u32], min_passages: Int) -> Int {
+  var fewest: List<Int> = [0]  // For each length of prefix.
+  for end in 1..=route.size {
+    var best = fewest[end - 1] + 1
+    for start in 0..end - 1 {
+      if fewest[start] + 1 < best and count(trips, route[start..end]) >= min_passages {
+        best = fewest[start] + 1
+      }
+    }
+
+    fewest.push(best)
+  }
+
+  fewest[route.size]
+}
