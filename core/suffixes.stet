@@ -11,6 +11,7 @@ pub const max_text_size = 0xffff_ffff
 const lookahead = 32
 
 // Returns where each suffix starts, least first. Every symbol has to be less than `alphabet_size`.
+// allow(may-not-terminate): Each level at least halves the text, so there are at most 32.
 pub fn sort_suffixes(text: [u32], alphabet_size: Size) -> List<u32> {
   require text.size <= max_text_size
 
