@@ -81,6 +81,7 @@ pub fn Index.follow(self, route: [Segment]) -> Passages fails RouteError {
   claim succeeds == is_drivable(@roads, route)
 
   check_route(@roads, route)
+  @records.prefetch(route)
   var visits = @records.all_visits(route[0])
   for next in route[1..] { visits = @records.turn(visits, next) }
   Passages { index: self, visits }
@@ -100,6 +101,7 @@ pub fn Index.divide(self, route: [Segment], min_passages: Int) -> List<Piece> fa
   }
 
   check_route(@roads, route)
+  @records.prefetch(route)
   division.divide(@records, route, min_passages)
 }
 

@@ -16,6 +16,7 @@ import ./transform { Transform, trip_end }
 
 const header_size = 8
 const choice_size = 8
+const prefetched_lines = 3
 
 pub type Records { starts: List<Size>, bytes: List<u8> }
 
@@ -77,6 +78,15 @@ fn runs_of(nexts: [Segment]) -> List<Run> {
 }
 
 pub fn Records.size_in_bytes(self) -> Int { 8 * @starts.size + @bytes.size }
+
+// Asks for the start of each record on a route. Each turn has to wait for the one before it, so
+// their cache misses would otherwise come one at a time.
+pub fn Records.prefetch(self, route: [Segment]) {
+  for segment in route {
+    start = @starts[segment]
+    for line in 0..prefetched_lines { @bytes.prefetch(start + 64 * line) }
+  }
+}
 
 pub fn Records.all_visits(self, segment: Segment) -> Visits {
   Visits { segment, start: 0, end: @record(segment).visit_count() }

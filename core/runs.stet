@@ -21,7 +21,7 @@ const header_size = 5
 const max_run_bits = 57
 
 // A checkpoint has a count for each choice, so blocks grow with the choices to keep its share even.
-const block_runs_per_choice = 16
+const block_runs_per_choice = 8
 
 pub data Run { choice: u32, length: u32 }
 

@@ -60,7 +60,11 @@ test "the counts in a range agree with counting from the start" (seed: u32) {
 }
 
 test "every range is right, on both sides of each checkpoint" {
-  runs = List.filled_by(each(31, 32, 33, 64, 97), at => Run { choice: u32(at % 2), length: 1 })
+  runs = List.filled_by(each(15, 16, 17, 31, 32, 33, 64, 97), at => Run {
+    choice: u32(at % 2),
+    length: 1,
+  })
+
   bytes = written(runs, 2)
   for end in 0..=runs.size {
     for start in 0..=end {
