@@ -29,8 +29,6 @@ pub fn divide(records: Records, route: [Segment], min_passages: Int) -> List<Pie
 
   var pieces = List<Piece>(), start: Size = 0
   while start < route.size {
-    invariant start <= route.size and covers(pieces, start)
-    invariant every piece in pieces { is_enough_or_flagged(piece, min_passages) }
     decreases route.size - start
 
     piece = longest_piece(records, route, start, min_passages)

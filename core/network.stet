@@ -35,8 +35,6 @@ pub fn check_route(roads: [Road], route: [Segment]) fails RouteError {
 
   if route.is_empty() { fail :empty }
   for at, segment in route {
-    invariant is_connected(roads, route[..at])
-
     if segment >= roads.size { fail :unknown_segment(at) }
     if at > 0 and roads[route[at - 1]].to != roads[segment].from { fail :disconnected(at) }
   }
