@@ -9,7 +9,8 @@ import ./core/division { covers, is_enough_or_flagged }
 import ./core/network { check_route, is_drivable }
 import ./core/records { Records, Visits }
 import ./core/suffixes
-import ./core/transform { Trips, trip_end }
+import ./core/transform { trip_end }
+import ./core/trips { Trips }
 
 // One direction of a street, as in `Road { from: 4, to: 7 }`, where 4 and 7 are junctions.
 pub type Road = network.Road
@@ -34,39 +35,46 @@ Full is Shown {
 }
 
 // Collects the trips for an index.
-pub type Builder { roads: List<Road>, trips: Trips, room: Int }
-  claim @room <= capacity - @roads.size - @trips.ends.size - @trips.visits.size
+pub type Builder { trips: Trips, room: Int }
+  claim @room <= capacity - @trips.network.roads.size
 
 pub fn Builder.new(take roads: List<Road>) -> Builder {
-  claim result.roads == old roads and result.room == capacity - result.roads.size
-  claim result.trips.visits.size == 0 and result.trips.ends.size == 0
+  claim result.trips.network.roads == old roads and result.room == capacity - (old roads).size
+  claim result.trips.text.size == 0
 
   room = capacity - roads.size
-  Builder { roads, trips: Trips {}, room }
+  Builder { trips: Trips(roads), room }
 }
 
 // Adds a trip. One that's refused changes nothing, so the caller can go on to the next.
 pub fn Builder.add(edit self, trip: [Segment]) fails RouteError | Full {
-  claim succeeds == (is_drivable(@roads, trip) and trip.size < old @room)
-  claim if fails { identical(self, old self) }
-  claim if succeeds {
-    @trips.visits == old @trips.visits + trip
-      and @trips.ends == old @trips.ends + [u32(@trips.visits.size)]
-      and @room == old @room - trip.size - 1
-      and @roads == old @roads
+  spec roads = (old @trips).network.roads
+  tested claim succeeds == (is_drivable(roads, trip) and trip.size < old @room)
+  tested claim if fails { identical(self, old self) }
+  tested claim if succeeds {
+    @room == old @room - trip.size - 1 and @trips.network.roads == roads
   }
 
-  check_route(@roads, trip)
-  if trip.size >= @room { fail Full {} }
+  if trip.size >= @room {
+    check_route(@trips.network.roads, trip)
+    fail Full {}
+  }
+
+  @trips.add(trip)
   @room -= trip.size + 1
-  @trips.visits.extend(trip)
-  @trips.ends.push(u32(@trips.visits.size))
 }
 
 pub fn Builder.finish(take self) -> Index {
-  Builder { roads, trips, .. } = take self
-  transformed = transform.transform(trips, roads.size)
-  Index { roads, records: Records(transformed) }
+  var trips = take @trips
+  _ = trips.review()
+  roads = copy trips.network.roads
+  var expanded = transform.Trips {}
+  trips.each(trip => {
+    expanded.visits.extend(trip)
+    expanded.ends.push(u32(expanded.visits.size))
+  })
+
+  Index { roads, records: Records(transform.transform(expanded, roads.size)) }
 }
 
 // The trips, in compressed form. An index never changes.

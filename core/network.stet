@@ -6,6 +6,9 @@ pub data Road { from: Int, to: Int }
 // A road's position in the network's list.
 pub type Segment = u32
 
+// Stands for the segment before a trip's first, and the one after its last.
+pub const outside: Segment = 0xffff_ffff
+
 // Why a trip or a route can't be driven. `at` is the position in it of the first segment at fault.
 pub type RouteError = empty | unknown_segment(at: Int) | disconnected(at: Int)
 

@@ -1,0 +1,92 @@
+// Checks a route and finds its turns, in one pass. A step straight along a street is known to be
+// connected, so only the turns need a look at the roads.
+
+import masks
+import cpu/simd
+import ./network { Road, RouteError, Segment, check_route, is_drivable, outside }
+
+// A route's steps are tested a row at a time, and a block's turns are gathered into one u64.
+const row_size = 16
+const block_size = 64
+
+// The roads, and for each, the segment that's `ahead` of it in its street, or else `outside`.
+pub type Network { pub readonly roads: List<Road>, pub readonly ahead: List<Segment> }
+  where roads.size <= outside and ahead.size == roads.size and every segment in 0..ahead.size {
+    next = ahead[segment]
+    next == outside or (next < roads.size and roads[segment].to == roads[next].from)
+  }
+
+pub fn Network.new(take roads: List<Road>, take ahead: List<Segment>) -> Network {
+  Network { roads, ahead }
+}
+
+// Calls `on_turn` with each position in a route whose segment isn't ahead of the one before. If the
+// route is refused, some of those calls may have been made.
+pub inline fn Network.each_turn(self, route: [Segment], on_turn: fn(Size)) fails RouteError {
+  tested claim succeeds == is_drivable(@roads, route)
+
+  if not @try_each_turn(route, on_turn) {
+    check_route(@roads, route)
+    panic("a route that can be driven was refused")
+  }
+}
+
+inline fn Network.try_each_turn(self, route: [Segment], on_turn: fn(Size)) -> Bool {
+  if route.is_empty() or route[route.size - 1] >= @ahead.size { return false }
+
+  var start: Size = 0, is_connected = true
+  while start < route.size - 1 {
+    var turning = turns_in_block(@ahead, route, start) else return false
+    while turning != 0 {
+      at = start + masks.first_set_bit(turning) + 1
+      if route[at] >= @roads.size { return false }
+      is_connected &= @roads[route[at - 1]].to == @roads[route[at]].from
+      on_turn(at)
+      turning = masks.clear_first_set_bit(turning)
+    }
+
+    start = min(start + block_size, route.size)
+  }
+
+  is_connected
+}
+
+// Turns are too irregular to branch on, so this returns a bit for each step from `start` on.
+inline fn turns_in_block(ahead: [Segment], route: [Segment], start: Size) -> u64? {
+  require ahead.size > 0
+
+  var turning: u64 = 0, first = start
+  steps = route.size - 1
+  if steps < row_size {
+    for at in 0..steps {
+      if route[at] >= ahead.size { return none }
+      turning |= u64(ahead[route[at]] != route[at + 1]) << at
+    }
+
+    return turning
+  }
+
+  end = min(start + block_size, steps)
+  while first < end {
+    // The route's last row overlaps the one before.
+    at = min(first, steps - row_size)
+    row = try turns_in_row(ahead, route[at..at + row_size + 1])
+    turning |= (u64(row) >> (first - at)) <<% (first - start)
+    first += row_size
+  }
+
+  turning
+}
+
+inline fn turns_in_row(ahead: [Segment], row: [Segment]) -> u16? {
+  require row.size == row_size + 1, ahead.size > 0
+
+  simd.enable_gathers()
+  last = u32(min(ahead.size - 1, outside))
+  if masks.bitmask_x16(k => row[k] > last) != 0 { return none }
+
+  // The `min` changes nothing after that test, but lets the loop be a gather with no guard.
+  var expected = [u32(0); row_size]
+  for k in 0..row_size { expected[k] = ahead[min(row[k], last)] }
+  masks.bitmask_x16(k => expected[k] != row[k + 1])
+}
