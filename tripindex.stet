@@ -5,11 +5,12 @@
 
 pub module
 
+import ./core/building
 import ./core/division { covers, is_enough_or_flagged }
-import ./core/network { check_route, is_drivable }
+import ./core/network { check_route, is_drivable, outside }
 import ./core/records { Records, Visits }
+import ./core/routes { Network }
 import ./core/suffixes
-import ./core/transform { trip_end }
 import ./core/trips { Trips }
 
 // One direction of a street, as in `Road { from: 4, to: 7 }`, where 4 and 7 are junctions.
@@ -66,33 +67,44 @@ pub fn Builder.add(edit self, trip: [Segment]) fails RouteError | Full {
 
 pub fn Builder.finish(take self) -> Index {
   var trips = take @trips
-  _ = trips.review()
-  roads = copy trips.network.roads
-  var expanded = transform.Trips {}
-  trips.each(trip => {
-    expanded.visits.extend(trip)
-    expanded.ends.push(u32(expanded.visits.size))
-  })
-
-  Index { roads, records: Records(transform.transform(expanded, roads.size)) }
+  counts = trips.review()
+  Index { network: trips.network, records: building.build(trips, counts) }
 }
 
 // The trips, in compressed form. An index never changes.
-pub type Index { roads: List<Road>, records: Records }
+pub type Index { network: Network, records: Records }
 
 // The memory that the index's data takes, including its copy of the roads.
-pub fn Index.size_in_bytes(self) -> Int { 16 * @roads.size + @records.size_in_bytes() }
+pub fn Index.size_in_bytes(self) -> Int { @network.size_in_bytes() + @records.size_in_bytes() }
+
+// Checks a route, and returns each position whose segment isn't straight ahead of the one before.
+inline fn Index.turns_of(self, route: [Segment]) -> List<Size> fails RouteError {
+  var turns = List<Size>()
+  turns.reserve(16)
+  @network.each_turn(route, at => {
+    @records.prefetch(route[at - 1])
+    turns.push(at)
+  })
+
+  @records.prefetch(route[0])
+  @records.prefetch(route[route.size - 1])
+  turns
+}
 
 // Finds the passages along a route. A route that can be driven but never was has none.
-pub fn Index.follow(self, route: [Segment]) -> Passages fails RouteError {
+pub simd fn Index.follow(self, route: [Segment]) -> Passages fails RouteError {
   from self
-  claim succeeds == is_drivable(@roads, route)
+  tested claim succeeds == is_drivable(@network.roads, route)
 
-  check_route(@roads, route)
-  @records.prefetch(route)
+  turns = @turns_of(route)
   var visits = @records.all_visits(route[0])
-  for next in route[1..] { visits = @records.turn(visits, next) }
-  Passages { index: self, visits }
+  for at in turns {
+    visits = @records.turn(visits, route[at - 1], route[at])
+    if visits.count == 0 { return Passages { index: self, visits } }
+  }
+
+  (_, reached) = @records.drive(visits, route[(turns.last() else 0)..], 0)
+  Passages { index: self, visits: reached }
 }
 
 // A part of a route, `route[start..end]`, with the `count` of its passages. If `is_thin`, it's a
@@ -101,22 +113,21 @@ pub type Piece = division.Piece
 
 // Divides a route into the fewest pieces that each have at least `min_passages`. A segment that has
 // fewer even by itself becomes a thin piece. Among equal divisions, earlier pieces are the longest.
-pub fn Index.divide(self, route: [Segment], min_passages: Int) -> List<Piece> fails RouteError {
-  claim succeeds == is_drivable(@roads, route)
-  claim if succeeds { covers(result, route.size) }
-  claim if succeeds {
+pub simd fn Index.divide(self, route: [Segment], min_passages: Int) -> List<Piece>
+    fails RouteError {
+  tested claim succeeds == is_drivable(@network.roads, route)
+  tested claim if succeeds { covers(result, route.size) }
+  tested claim if succeeds {
     every piece in result { is_enough_or_flagged(piece, min_passages) }
   }
 
-  check_route(@roads, route)
-  @records.prefetch(route)
-  division.divide(@records, route, min_passages)
+  division.divide(@records, route, @turns_of(route), min_passages)
 }
 
 // The passages along one route. It borrows the index, and takes no other memory.
 pub type Passages { index: read Index, visits: Visits }
 
-pub fn Passages.count(self) -> Size { @visits.count() }
+pub fn Passages.count(self) -> Size { @visits.count }
 
 // Where a route's passages went next.
 pub data NextTurns {
@@ -128,14 +139,21 @@ pub data NextTurns {
 
 pub data Turn { segment: Segment, count: Size }
 
-pub fn Passages.next_turns(self) -> NextTurns {
+pub simd fn Passages.next_turns(self) -> NextTurns {
   tested claim result.turns.sum(turn => turn.count) + result.ended == @count()
 
   var turns = List<Turn>(), ended: Size = 0
-  @index.records.each_next(@visits, (segment, count) => {
-    if segment == trip_end { ended = count } else { turns.push(Turn { segment, count }) }
+  straight_on = @index.records.each_exit(@visits, (segment, count) => {
+    if segment == outside { ended = count } else { turns.push(Turn { segment, count }) }
   })
 
-  turns.sort_by(turn => -turn.count)
+  if straight_on > 0 {
+    turns.push(Turn { segment: @index.network.ahead[@visits.segment], count: straight_on })
+  }
+
+  if turns.size > 1 {
+    turns.sort_with((a, b) => (b.count, a.segment) < (a.count, b.segment))
+  }
+
   NextTurns { turns, ended }
 }

@@ -23,35 +23,58 @@ pub spec fn is_enough_or_flagged(piece: Piece, min_passages: Int) -> Bool {
 
 // Every part of a well-traveled piece is well traveled too. So taking the longest piece each time
 // never leaves more to do than a shorter one would, and gives the fewest.
-pub fn divide(records: Records, route: [Segment], min_passages: Int) -> List<Piece> {
-  claim covers(result, route.size)
-  claim every piece in result { is_enough_or_flagged(piece, min_passages) }
+//
+// `turns` has each position in the route whose segment isn't straight ahead of the one before.
+pub simd fn divide(
+  records: Records,
+  route: [Segment],
+  turns: [Size],
+  min_passages: Int,
+) -> List<Piece> {
+  tested claim covers(result, route.size)
+  tested claim every piece in result { is_enough_or_flagged(piece, min_passages) }
 
-  var pieces = List<Piece>(), start: Size = 0
+  var pieces = List<Piece>(), start: Size = 0, turns_left = turns
   while start < route.size {
     decreases route.size - start
 
-    piece = longest_piece(records, route, start, min_passages)
+    if turns_left.first() == start { turns_left = turns_left[1..] }
+    (piece, taken) = longest_piece(records, route, turns_left, start, min_passages)
     pieces.push(piece)
+    turns_left = turns_left[taken..]
     start = piece.end
   }
 
   pieces
 }
 
-fn longest_piece(records: Records, route: [Segment], start: Size, min_passages: Int) -> Piece {
+// `turns` has the route's turns after `start`. Also returns how many of them the piece takes.
+inline fn longest_piece(
+  records: Records,
+  route: [Segment],
+  turns: [Size],
+  start: Size,
+  min_passages: Int,
+) -> (Piece, Size) {
   require start < route.size
-  claim result.start == start and start < result.end <= route.size
-  claim is_enough_or_flagged(result, min_passages)
 
-  var visits = records.all_visits(route[start]), end = start + 1
-  is_thin = visits.count() < min_passages
-  while not is_thin and end < route.size {
-    longer = records.turn(visits, route[end])
-    if longer.count() < min_passages { break }
-    visits = longer
-    end += 1
+  var visits = records.all_visits(route[start])
+  if visits.count < min_passages {
+    return (Piece { start, end: start + 1, count: visits.count, is_thin: true }, 0)
   }
 
-  Piece { start, end, count: visits.count(), is_thin }
+  // If enough cars took a turn, then enough drove the stretch before it.
+  var joined = start, stop = route.size, taken: Size = 0
+  for at in turns {
+    longer = records.turn(visits, route[at - 1], route[at])
+    if longer.count < min_passages {
+      stop = at
+      break
+    }
+
+    (visits, joined, taken) = (longer, at, taken + 1)
+  }
+
+  (steps, reached) = records.drive(visits, route[joined..stop], min_passages)
+  (Piece { start, end: joined + steps + 1, count: reached.count, is_thin: false }, taken)
 }

@@ -1,113 +1,211 @@
-// Each segment's record of where its visits went next, packed into one list of bytes.
+// Each segment's record of the turns that were taken from it, as runs of stretches. A stretch
+// that's on the segment and in none of its runs went straight on, and keeps its number as it does
+// so.
 //
-// A record is laid out as follows, in little-endian u32s.
+// A record is laid out as follows. Numbers are little-endian u32s unless it says otherwise.
 //
-//     visit_count
-//     choice_count
-//     choices        for each, in order of segment: the next segment (or `trip_end`), and where the
-//                    visits that came from here begin among that segment's visits
-//     runs           the choice that each visit made, unless there are no visits
+//     visit_count    how many stretches include the segment
+//     entered        how many stretches began at or before its place
+//     base           what has been taken off the start of every run
+//     runs_start     five bytes: where in the record its runs start
+//     exits          for each, in order of the next segment:
+//         next           that segment, or `outside`
+//         arrival        the number of the first stretch that this turn began
+//         shape          one byte: how its runs are packed
+//         runs_end       five bytes: where they end, and the next exit's runs start
+//     runs
 //
-// Visits that make the same turn stay in order, so a turn maps a range of visits to another range.
+// Cars that take the same turn stay in order, so a turn maps a range of stretches to another range.
 
-import ./network { Segment }
+import ./layout { District, Layout }
+import ./network { Segment, outside }
 import ./runs { Run, Runs }
-import ./transform { Transform, trip_end }
 
-const header_size = 8
-const choice_size = 8
+const header_size = 17
+const exit_size = 14
 const prefetched_lines = 3
 
+// For each segment, where its record starts. Those that nobody drove share an empty one.
 pub type Records { starts: List<Size>, bytes: List<u8> }
 
-// The visits to a segment from `start` up to `end`.
-pub data Visits { segment: Segment, start: u32, end: u32 } where start <= end
+// The `count` stretches that are on a segment and have numbers from `start` up to `end`.
+pub data Visits { segment: Segment, start: u32, end: u32, count: u32 }
 
-pub fn Visits.count(self) -> Size { @end - @start }
+// One district's records, and for each of its places, where the record starts if there is one.
+pub type Written { starts: List<Size?>, bytes: List<u8> }
 
-pub fn Records.new(take transformed: Transform) -> Records {
-  var starts = List<Size>(), bytes = List<u8>(), first = 0
-  starts.reserve_exact(transformed.visit_counts.size)
+// `exits` has the rank of each stretch's exit, for the district's stretches in order.
+pub fn write(layout: Layout, district: District, exits: [u32]) -> Written {
+  (runs, bounds) = runs_by_exit(district, exits)
+  var written = Written { starts: [], bytes: [] }, left: u32 = district.stretches.0
+  for place in district.places.0..district.places.1 {
+    visit_count = layout.stretches_before(place + 1) - left
+    if visit_count == 0 {
+      written.starts.push(none)
+      continue
+    }
 
-  // Records are written in the order in which their visits arrive at any next segment, which is
-  // after the trips that start there.
-  var arrivals = take transformed.start_counts
-  for visit_count in transformed.visit_counts {
-    starts.push(bytes.size)
-    write_record(edit bytes, transformed.nexts[first..first + visit_count], edit arrivals)
-    first += visit_count
+    first = layout.exits.bounds[place] - district.exits.0
+    own_bounds = bounds[first..layout.exits.bounds[place + 1] - district.exits.0 + 1]
+    written.starts.push(written.bytes.size)
+    write_record(edit written.bytes, layout, place, visit_count, runs, own_bounds)
+    for run in runs[own_bounds[0]..own_bounds[own_bounds.size - 1]] { left += run.length }
+  }
+
+  written
+}
+
+// The district's exit n has the runs from `bounds[n]` up to `bounds[n + 1]`.
+fn runs_by_exit(district: District, exits: [u32]) -> (List<Run>, List<u32>) {
+  // Runs are too irregular to branch on, so every stretch is noted, and only a run's first is kept.
+  var starts = List.filled(exits.size + 1, u32(0)), count = min(1, exits.size)
+  for at in 1..exits.size {
+    starts[count] = u32(at)
+    count += Int(exits[at] != exits[at - 1])
+  }
+
+  starts[count] = u32(exits.size)
+  var bounds = List.filled(district.exits.1 - district.exits.0 + 1, u32(0))
+  for start in starts[..count] { bounds[exits[start] - district.exits.0] += 1 }
+  for at in 1..bounds.size { bounds[at] += bounds[at - 1] }
+
+  var runs = List.filled(count, Run { start: 0, length: 0 })
+  for at in reverse 0..count {
+    start = starts[at]
+    edit bound = bounds[exits[start] - district.exits.0]
+    bound -= 1
+    runs[bound] = Run { start: district.stretches.0 + start, length: starts[at + 1] - start }
+  }
+
+  (runs, bounds)
+}
+
+fn write_record(
+  edit out: List<u8>,
+  layout: Layout,
+  place: u32,
+  visit_count: u32,
+  all_runs: [Run],
+  bounds: [u32],
+) {
+  record = out.size
+  exit_count = bounds.size - 1
+  entered = layout.stretches_before(place + 1)
+  var base = entered
+  for first in bounds[..exit_count] { base = min(base, all_runs[first].start) }
+
+  out.grow_by(header_size + exit_size * exit_count, 0)
+  out.store_le32(record, visit_count)
+  out.store_le32(record + 4, entered)
+  out.store_le32(record + 8, base)
+  store_end(edit out, record, header_size)
+
+  for exit in 0..exit_count {
+    number = layout.exits.numbers[layout.exits.bounds[place] + exit]
+    turn = layout.turns[number]
+    at = header_size + exit_size * exit
+    out.store_le32(record + at, turn.to)
+    if not turn.is_end() {
+      out.store_le32(record + at + 4, layout.firsts[layout.entries.ranks[number]])
+    }
+
+    shape = runs.write(edit out, all_runs[bounds[exit]..bounds[exit + 1]], base)
+    out[record + at + 8] = shape
+    store_end(edit out, record, at + exit_size)
+  }
+}
+
+// Stores the record's size so far in the five bytes before its offset `before`.
+inline fn store_end(edit out: [u8], record: Size, before: Int) {
+  size = out.size - record
+  out[record + before - 5] = u8.wrap(size)
+  out.store_le32(record + before - 4, u32(size >> 8))
+}
+
+// Joins all of the districts' records, which have to be in order.
+pub fn Records.new(segments: [Segment], districts: [Written]) -> Records {
+  var starts = List.filled(segments.size, Size(0)), bytes = List<u8>(), place = 0
+  bytes.reserve_exact(header_size + districts.sum(written => written.bytes.size) + runs.padding)
+  bytes.grow_by(header_size, 0)
+  store_end(edit bytes, 0, header_size)
+
+  for written in districts {
+    for start in written.starts {
+      if start is some(offset) { starts[segments[place]] = bytes.size + offset }
+      place += 1
+    }
+
+    bytes.extend(written.bytes)
   }
 
   bytes.grow_by(runs.padding, 0)
-  bytes.shrink_to_fit()
   Records { starts, bytes }
-}
-
-fn write_record(edit out: List<u8>, nexts: [Segment], edit arrivals: [u32]) {
-  var turn_runs = runs_of(nexts)
-  var choices = turn_runs.map(run => run.choice).sorted()
-  choices.dedup()
-
-  out.put_le32(u32(nexts.size))
-  out.put_le32(u32(choices.size))
-  for next in choices {
-    out.put_le32(next)
-    out.put_le32(if next == trip_end { 0 } else { arrivals[next] })
-  }
-
-  for edit run in turn_runs {
-    next = run.choice
-    if next != trip_end { arrivals[next] += run.length }
-    run.choice = u32(choices.partition_point(choice => choice < next))
-  }
-
-  if not nexts.is_empty() { runs.write(edit out, turn_runs, choices.size) }
-}
-
-// Each run's choice is the next segment itself, until the record's choices have been numbered.
-fn runs_of(nexts: [Segment]) -> List<Run> {
-  var found = List<Run>(), start = 0
-  for end in 1..nexts.size + 1 {
-    if end == nexts.size or nexts[end] != nexts[start] {
-      found.push(Run { choice: nexts[start], length: u32(end - start) })
-      start = end
-    }
-  }
-
-  found
 }
 
 pub fn Records.size_in_bytes(self) -> Int { 8 * @starts.size + @bytes.size }
 
-// Asks for the start of each record on a route. Each turn has to wait for the one before it, so
-// their cache misses would otherwise come one at a time.
-pub fn Records.prefetch(self, route: [Segment]) {
-  for segment in route {
-    start = @starts[segment]
-    for line in 0..prefetched_lines { @bytes.prefetch(start + 64 * line) }
+// Asks for the start of a segment's record. Each turn has to wait for the one before it, so their
+// cache misses would otherwise come one at a time.
+pub inline fn Records.prefetch(self, segment: Segment) {
+  start = @starts[segment]
+  for line in 0..prefetched_lines { @bytes.prefetch(start + 64 * line) }
+}
+
+pub inline fn Records.all_visits(self, segment: Segment) -> Visits {
+  record = @record(segment)
+  Visits { segment, start: 0, end: record.entered(), count: record.visit_count() }
+}
+
+// Returns the visits to `next` by those of the given cars that went straight on to `last`, and
+// turned there.
+pub inline fn Records.turn(self, visits: Visits, last: Segment, next: Segment) -> Visits {
+  record = @record(last)
+  exit = record.find_exit(next) else return Visits { segment: next, start: 0, end: 0, count: 0 }
+  (low, high) = record.ranks(exit, visits)
+  arrival = record.arrival(exit)
+  Visits {
+    segment: next,
+    start: u32(arrival + low),
+    end: u32(arrival + high),
+    count: u32(high - low),
   }
 }
 
-pub fn Records.all_visits(self, segment: Segment) -> Visits {
-  Visits { segment, start: 0, end: @record(segment).visit_count() }
-}
+// Follows cars straight along `stretch`, which starts at their segment, for as long as `min_count`
+// of them are left. Returns the position in it that they reach, and their visits there.
+pub inline fn Records.drive(
+  self,
+  visits: Visits,
+  stretch: [Segment],
+  min_count: Int,
+) -> (Size, Visits) {
+  require stretch.size > 0
+  claim result.0 < stretch.size
+  claim if visits.count >= min_count { result.1.count >= min_count }
 
-// Returns the visits to `next` that come straight after the given ones.
-pub fn Records.turn(self, visits: Visits, next: Segment) -> Visits {
-  record = @record(visits.segment)
-  choice = record.find_choice(next) else return Visits { segment: next, start: 0, end: 0 }
-  (start, end) = record.runs().ranks(choice, visits.start, visits.end)
-  arrival = record.arrival(choice)
-  Visits { segment: next, start: u32(arrival + start), end: u32(arrival + end) }
-}
-
-// Reports each segment, or `trip_end`, that some of the visits went to next, and how many did.
-pub fn Records.each_next(self, visits: Visits, report: fn(Segment, Size)) {
-  if visits.count() == 0 { return }
-  record = @record(visits.segment)
-  for choice, count in record.runs().counts(visits.start, visits.end) {
-    if count > 0 { report(record.next(u32(choice)), count) }
+  var reached = visits
+  for at in 1..stretch.size {
+    count = @each_exit(reached, (_, _) => {})
+    if count < min_count { return (at - 1, reached) }
+    reached = Visits { ..visits, segment: stretch[at], count }
   }
+
+  (stretch.size - 1, reached)
+}
+
+// Reports each segment, or `outside`, that some of the cars turned to, and how many did. Returns
+// how many went straight on.
+pub inline fn Records.each_exit(self, visits: Visits, report: fn(Segment, u32)) -> u32 {
+  record = @record(visits.segment)
+  var left = visits.count
+  for exit in 0..record.exit_count() {
+    if left == 0 { break }
+    (low, high) = record.ranks(exit, visits)
+    if high > low { report(record.next(exit), u32(high - low)) }
+    left -= u32(high - low)
+  }
+
+  left
 }
 
 // `bytes` starts with the record, and goes on past its end.
@@ -118,27 +216,37 @@ inline fn Records.record(self, segment: Segment) -> Record {
 }
 
 inline fn Record.visit_count(self) -> u32 { @bytes.load_le32(0) }
-inline fn Record.choice_count(self) -> u32 { @bytes.load_le32(4) }
+inline fn Record.entered(self) -> u32 { @bytes.load_le32(4) }
+inline fn Record.base(self) -> u32 { @bytes.load_le32(8) }
 
-inline fn Record.next(self, choice: u32) -> Segment {
-  @bytes.load_le32(header_size + choice_size * Int(choice))
+inline fn Record.runs_start(self, exit: Int) -> Size {
+  Int(@bytes.load_le64(header_size + exit_size * exit - 8) >> 24)
 }
 
-inline fn Record.arrival(self, choice: u32) -> u32 {
-  @bytes.load_le32(header_size + choice_size * Int(choice) + 4)
+inline fn Record.exit_count(self) -> Int { (@runs_start(0) - header_size) / exit_size }
+
+inline fn Record.next(self, exit: Int) -> Segment {
+  @bytes.load_le32(header_size + exit_size * exit)
 }
 
-inline fn Record.runs(self) -> Runs {
-  Runs(@bytes[header_size + choice_size * Int(@choice_count())..], @choice_count())
+inline fn Record.arrival(self, exit: Int) -> u32 {
+  @bytes.load_le32(header_size + exit_size * exit + 4)
 }
 
-inline fn Record.find_choice(self, next: Segment) -> u32? {
-  var choice: u32 = 0, candidates = @choice_count()
+// Returns how many cars took an exit before the visits' start, and how many before their end.
+inline fn Record.ranks(self, exit: Int, visits: Visits) -> (Int, Int) {
+  shape = @bytes[header_size + exit_size * exit + 8]
+  taken = Runs { bytes: @bytes, start: @runs_start(exit), end: @runs_start(exit + 1), shape }
+  taken.ranks(Int(visits.start) - @base(), Int(visits.end) - @base())
+}
+
+inline fn Record.find_exit(self, next: Segment) -> Int? {
+  var exit = 0, candidates = @exit_count()
   while candidates > 1 {
     half = candidates >> 1
-    choice += half * u32(@next(choice + half) <= next)
+    exit += half * Int(@next(exit + half) <= next)
     candidates -= half
   }
 
-  if candidates == 1 and @next(choice) == next { choice } else { none }
+  if candidates == 1 and @next(exit) == next { exit } else { none }
 }

@@ -20,6 +20,8 @@ pub fn Network.new(take roads: List<Road>, take ahead: List<Segment>) -> Network
   Network { roads, ahead }
 }
 
+pub fn Network.size_in_bytes(self) -> Int { 16 * @roads.size + 4 * @ahead.size }
+
 // Calls `on_turn` with each position in a route whose segment isn't ahead of the one before. If the
 // route is refused, some of those calls may have been made.
 pub inline fn Network.each_turn(self, route: [Segment], on_turn: fn(Size)) fails RouteError {

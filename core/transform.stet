@@ -1,66 +1,65 @@
-// The graph form of the Burrows-Wheeler transform. A *visit* is one trip's drive along one segment.
-// Each segment's visits are ordered by the segment before, then the one before that, and so on,
-// with the start of a trip ahead of any segment. So the visits that end a given route are adjacent.
+// The graph form of the Burrows-Wheeler transform. Each street's stretches are ordered by their
+// entry, then by the turn before that, and so on back to the start of the trip. That orders the
+// cars on each segment by the roads that led there, so those that have driven a given route are
+// adjacent.
 
-import ./network { Segment }
+import ./layout { Layout }
 import ./suffixes
+import ./turns { unseen }
 
-// Stands for the next segment of a trip that has none.
-pub const trip_end: Segment = 0xffff_ffff
+// Returns the rank of each stretch's exit, in that order. `text` is the trips' turns.
+pub fn sort_stretches(layout: Layout, text: [u32]) -> List<u32> {
+  trips = sorted_trips(layout, text)
+  trip_count = u32(trips.size)
 
-// Trips that are laid end to end. `ends` says where each one stops in `visits`.
-pub data Trips { visits: List<Segment> = [], ends: List<u32> = [] }
+  // Each trip is written backward, so that a suffix is a stretch's history, and then a separator of
+  // its own. The separators are the symbols below the number of trips, and entries come after them.
+  var history = List<u32>()
+  history.reserve_exact(text.size)
+  for separator, trip in trips {
+    for number in reverse trip[..trip.size - 1] {
+      history.push(trip_count + layout.entries.ranks[number])
+    }
 
-pub data Transform {
-  // Where each visit went next, with segment 0's visits first.
-  nexts: List<Segment>,
-  // For each segment, how many visits it has, and how many of those start a trip.
-  visit_counts: List<u32>,
-  start_counts: List<u32>,
-}
+    history.push(u32(separator))
+  }
 
-fn Trips.get(self, number: Int) -> [Segment] {
-  @visits[(if number == 0 { 0 } else { @ends[number - 1] })..@ends[number]]
-}
-
-// No trip may be empty.
-pub fn transform(take trips: Trips, segment_count: Size) -> Transform {
-  var visit_counts = List.filled(segment_count, u32(0))
-  var start_counts = List.filled(segment_count, u32(0))
-  for segment in trips.visits { visit_counts[segment] += 1 }
-  for number in 0..trips.ends.size { start_counts[trips.get(number)[0]] += 1 }
-
-  trip_count = u32(trips.ends.size)
-  text = reversed_text(trips)
-  var order = suffixes.sort_suffixes(text, trip_count + segment_count)
-
-  // The separators sort first, and are dropped. What comes before a visit in the text is its next.
+  // The separators sort first, and are dropped. What comes before a stretch's entry is its exit.
+  var order = suffixes.sort_suffixes(history, trip_count + layout.entries.numbers.size)
   for at in trip_count..order.size {
-    suffix = order[at]
-    is_last = suffix == 0 or text[suffix - 1] < trip_count
-    order[at - trip_count] = if is_last { trip_end } else { text[suffix - 1] - trip_count }
+    before: Int = if order[at] == 0 { -1 } else { history[order[at] - 1] }
+    exit = if before < trip_count {
+      trip = trips[before + 1]
+      trip[trip.size - 1]
+    } else {
+      layout.entries.numbers[before - trip_count]
+    }
+
+    order[at - trip_count] = layout.exits.ranks[exit]
   }
 
   order.truncate(order.size - trip_count)
-  Transform { nexts: order, visit_counts, start_counts }
+  order
 }
 
-// Writes each trip backward, so that a suffix is a visit's history, and then a separator of its
-// own. The separators are the symbols below the number of trips, and segments come after them.
-//
-// Visits with the same whole history are ordered by their separators. Any order would give the same
-// answers, but sorting the trips puts those that go on the same way together, for longer runs.
-fn reversed_text(take trips: Trips) -> List<u32> {
-  trip_count = u32(trips.ends.size)
-  var sorted = List.filled_by(trip_count, number => trips.get(number))
-  sorted.sort_with((a, b) => a < b)
-
-  var text = List<u32>()
-  text.reserve_exact(trips.visits.size + trip_count)
-  for number, trip in sorted {
-    for segment in reverse trip { text.push(trip_count + segment) }
-    text.push(u32(number))
+// Stretches with the same whole history are ordered by their separators. Any order would give the
+// same answers, but sorting the trips puts those that go on the same way together, for longer runs.
+fn sorted_trips(layout: Layout, text: [u32]) -> List<[u32]> {
+  var trips = List<[u32]>(), start = 0
+  for at, number in text {
+    if layout.entries.ranks[number] != unseen { continue }
+    trips.push(text[start..at + 1])
+    start = at + 1
   }
 
-  text
+  trips.sort_with((a, b) => {
+    shared = a.common_prefix(b).size
+    if shared == 0 {
+      return layout.entries.ranks[a[0]] < layout.entries.ranks[b[0]]
+    }
+
+    shared < a.size and layout.exits.ranks[a[shared]] < layout.exits.ranks[b[shared]]
+  })
+
+  trips
 }

@@ -1,17 +1,31 @@
-test "a segment's visits are ordered by the roads that led there" {
-  // The trips are 1 2 3, 0 2 4, 2 3 and 1 2.
-  trips = Trips { visits: [1, 2, 3, 0, 2, 4, 2, 3, 1, 2], ends: [3, 6, 8, 10] }
-  result = transform(trips, 6)
-  expect result.visit_counts == [1, 2, 4, 2, 1, 0]
-  expect result.start_counts == [1, 2, 1, 0, 0, 0]
+import ./network { Road, Segment, outside }
+import ./trips { Trips }
 
-  // At segment 2, the trip that starts there is first, then the one from 0, then the two from 1.
-  expect result.nexts == [2, 2, 2, 3, 4, trip_end, 3, trip_end, trip_end, trip_end]
+// Returns the streets, and for each stretch in order, the segment where it ended and the next one.
+fn transformed(
+  road_count: Size,
+  added: [List<Segment>],
+) -> (List<Segment>, List<(Segment, Segment)>) {
+  var trips = Trips(List.filled(road_count, Road { from: 0, to: 0 }))
+  for trip in added { trips.add(trip) }
+  counts = trips.review()
+  layout = Layout(trips.streets, trips.turns.all, counts)
+  exits = sort_stretches(layout, trips.text).map(rank => layout.turns[layout.exits.numbers[rank]])
+  (trips.streets.segments, exits.map(turn => (turn.from, turn.to)))
+}
+
+test "a street's stretches are ordered by the roads that led there" {
+  (segments, exits) = transformed(6, [[1, 2, 3], [0, 2, 4], [2, 3], [1, 2]])
+  expect segments == [0, 1, 2, 3, 4, 5]
+
+  // On the street 1 2 3, the two that start at 1 are first, then the one from 0, then the one that
+  // starts at 2.
+  expect exits == [(0, 2), (2, outside), (3, outside), (2, 4), (3, outside), (4, outside)]
 }
 
 test "trips with the same history are grouped by where they go" {
-  trips = Trips { visits: [0, 2, 0, 1, 0, 2, 0, 1], ends: [2, 4, 6, 8] }
-  expect transform(trips, 3).nexts[..4] == [1, 1, 2, 2]
+  (_, exits) = transformed(4, [[0, 2], [0, 1], [0, 3], [0, 2], [0, 1], [0, 3]])
+  expect exits[..4] == [(0, 1), (0, 1), (0, 2), (0, 2)]
 }
 
-expect transform(Trips {}, 2).nexts == []
+expect transformed(2, []).1 == []

@@ -182,14 +182,3 @@ inline fn rewrite_page(text: [u32], page: Int, rewrites: [Rewrite], breaks: [u32
     passed = rewrite.breaks_before_to
   }
 }
-
-// Calls `on_trip` with the segments of each trip in the text.
-pub fn Trips.each(self, on_trip: fn([Segment])) {
-  var trip = List<Segment>()
-  for number in @text {
-    turn = @turns.all[number]
-    if turn.is_start() { trip.clear() }
-    while trip.last() is some(last) and last != turn.from { trip.push(@streets.ahead[last]) }
-    if turn.is_end() { on_trip(trip) } else { trip.push(turn.to) }
-  }
-}

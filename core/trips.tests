@@ -1,8 +1,14 @@
 import random
 
+// Reads the text back as segments.
 fn Trips.list(self) -> List<List<Segment>> {
-  var found = List<List<Segment>>()
-  @each(trip => found.push(trip.list()))
+  var found = List<List<Segment>>(), trip = List<Segment>()
+  for number in @text {
+    turn = @turns.all[number]
+    while trip.last() is some(last) and last != turn.from { trip.push(@streets.ahead[last]) }
+    if turn.is_end() { found.push(trip.take()) } else { trip.push(turn.to) }
+  }
+
   found
 }
 
