@@ -17,5 +17,5 @@ pub fn build(trips: Trips, counts: [u32]) -> Records {
     records.write(layout, district, exits[district.stretches.0..district.stretches.1])
   })
 
-  Records(layout.streets.segments, written)
+  Records(layout.streets.segments.size, written)
 }

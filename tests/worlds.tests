@@ -51,3 +51,18 @@ pub fn World.random_route(self, edit rng: random.Rng) -> List<Segment> {
 pub fn World.exits(self, segment: Segment) -> List<Segment> {
   List.filled_by(@roads.size, at => u32(at)).filter(next => @roads[next].from == @roads[segment].to)
 }
+
+// Trips that mostly drive on to the next road, so that streets are long. Each is repeated alike.
+pub fn commuter_world(edit rng: random.Rng, trip_count: Size, repeats: Size) -> World {
+  road_count = rng.between(2, if rng.chance(0.3) { 400 } else { 30 })
+  trips = List.filled_by(trip_count, _ => commute(road_count, edit rng))
+  loops(road_count, trips.repeat(repeats))
+}
+
+pub fn commute(road_count: Int, edit rng: random.Rng) -> List<Segment> {
+  var at = rng.below(road_count)
+  List.filled_by(rng.between(1, 30), _ => {
+    at = (at + if rng.chance(0.15) { rng.below(4) } else { 1 }) % road_count
+    u32(at)
+  })
+}
