@@ -47,3 +47,10 @@ test "answers are right across several districts and pages" {
   trips = List.filled_by(18_000, _ => commute(600, edit rng))
   expect_plain_answers(worlds.loops(600, trips), edit rng)
 }
+
+test "answers are right where trips are alike for hundreds of turns" {
+  var rng = random.new(5)
+  line = List.filled_by(600, _ => u32(rng.below(5)))
+  trips = List.filled_by(6, at => line[10 * at..600 - 7 * at].list())
+  expect_plain_answers(worlds.loops(5, trips), edit rng)
+}
