@@ -7,7 +7,8 @@ pub module
 
 import ./core/building
 import ./core/division { covers, is_enough_or_flagged }
-import ./core/network { check_route, is_drivable, outside }
+import ./core/following { find_turns }
+import ./core/network { check_route, connect_alike, is_drivable, outside }
 import ./core/records { Records, Visits }
 import ./core/routes { Network }
 import ./core/suffixes
@@ -37,10 +38,11 @@ Full is Shown {
 
 // Collects the trips for an index.
 pub type Builder { trips: Trips, room: Int }
-  claim @room <= capacity - @trips.network.roads.size
+  claim @room <= capacity - @trips.network.links.size
 
 pub fn Builder.new(take roads: List<Road>) -> Builder {
-  claim result.trips.network.roads == old roads and result.room == capacity - (old roads).size
+  claim connect_alike(old roads, result.trips.network.links)
+    and result.room == capacity - (old roads).size
   claim result.trips.text.size == 0
 
   room = capacity - roads.size
@@ -49,15 +51,15 @@ pub fn Builder.new(take roads: List<Road>) -> Builder {
 
 // Adds a trip. One that's refused changes nothing, so the caller can go on to the next.
 pub fn Builder.add(edit self, trip: [Segment]) fails RouteError | Full {
-  spec roads = (old @trips).network.roads
-  tested claim succeeds == (is_drivable(roads, trip) and trip.size < old @room)
+  spec links = (old @trips).network.links
+  tested claim succeeds == (is_drivable(links, trip) and trip.size < old @room)
   tested claim if fails { identical(self, old self) }
   tested claim if succeeds {
-    @room == old @room - trip.size - 1 and @trips.network.roads == roads
+    @room == old @room - trip.size - 1 and @trips.network.links == links
   }
 
   if trip.size >= @room {
-    check_route(@trips.network.roads, trip)
+    check_route(@trips.network.links, trip)
     fail Full {}
   }
 
@@ -77,34 +79,13 @@ pub type Index { network: Network, records: Records }
 // The memory that the index's data takes, including its copy of the roads.
 pub fn Index.size_in_bytes(self) -> Int { @network.size_in_bytes() + @records.size_in_bytes() }
 
-// Checks a route, and returns each position whose segment isn't straight ahead of the one before.
-inline fn Index.turns_of(self, route: [Segment]) -> List<Size> fails RouteError {
-  var turns = List<Size>()
-  turns.reserve(16)
-  @network.each_turn(route, at => {
-    @records.prefetch(route[at - 1])
-    turns.push(at)
-  })
-
-  @records.prefetch(route[0])
-  @records.prefetch(route[route.size - 1])
-  turns
-}
-
 // Finds the passages along a route. A route that can be driven but never was has none.
 pub simd fn Index.follow(self, route: [Segment]) -> Passages fails RouteError {
   from self
-  tested claim succeeds == is_drivable(@network.roads, route)
+  tested claim succeeds == is_drivable(@network.links, route)
 
-  turns = @turns_of(route)
-  var visits = @records.all_visits(route[0])
-  for at in turns {
-    visits = @records.turn(visits, route[at - 1], route[at])
-    if visits.count == 0 { return Passages { index: self, visits } }
-  }
-
-  (_, reached) = @records.drive(visits, route[(turns.last() else 0)..], 0)
-  Passages { index: self, visits: reached }
+  turns = find_turns(@network, @records, route)
+  Passages { index: self, visits: following.follow(@records, route, turns) }
 }
 
 // A part of a route, `route[start..end]`, with the `count` of its passages. If `is_thin`, it's a
@@ -115,13 +96,13 @@ pub type Piece = division.Piece
 // fewer even by itself becomes a thin piece. Among equal divisions, earlier pieces are the longest.
 pub simd fn Index.divide(self, route: [Segment], min_passages: Int) -> List<Piece>
     fails RouteError {
-  tested claim succeeds == is_drivable(@network.roads, route)
+  tested claim succeeds == is_drivable(@network.links, route)
   tested claim if succeeds { covers(result, route.size) }
   tested claim if succeeds {
     every piece in result { is_enough_or_flagged(piece, min_passages) }
   }
 
-  division.divide(@records, route, @turns_of(route), min_passages)
+  division.divide(@records, route, find_turns(@network, @records, route), min_passages)
 }
 
 // The passages along one route. It borrows the index, and takes no other memory.
@@ -143,7 +124,7 @@ pub simd fn Passages.next_turns(self) -> NextTurns {
   tested claim result.turns.sum(turn => turn.count) + result.ended == @count()
 
   var turns = List<Turn>(), ended: Size = 0
-  straight_on = @index.records.each_exit(@visits, (segment, count) => {
+  straight_on = @index.records.each_turn(@visits, (segment, count) => {
     if segment == outside { ended = count } else { turns.push(Turn { segment, count }) }
   })
 

@@ -1,5 +1,6 @@
 // Divides a route into the fewest pieces that each have enough passages.
 
+import ./following { RouteTurn }
 import ./network { Segment }
 import ./records { Records }
 
@@ -23,12 +24,10 @@ pub spec fn is_enough_or_flagged(piece: Piece, min_passages: Int) -> Bool {
 
 // Every part of a well-traveled piece is well traveled too. So taking the longest piece each time
 // never leaves more to do than a shorter one would, and gives the fewest.
-//
-// `turns` has each position in the route whose segment isn't straight ahead of the one before.
 pub simd fn divide(
   records: Records,
   route: [Segment],
-  turns: [Size],
+  turns: [RouteTurn],
   min_passages: Int,
 ) -> List<Piece> {
   tested claim covers(result, route.size)
@@ -38,7 +37,7 @@ pub simd fn divide(
   while start < route.size {
     decreases route.size - start
 
-    if turns_left.first() == start { turns_left = turns_left[1..] }
+    if turns_left.first()?.at == start { turns_left = turns_left[1..] }
     (piece, taken) = longest_piece(records, route, turns_left, start, min_passages)
     pieces.push(piece)
     turns_left = turns_left[taken..]
@@ -52,7 +51,7 @@ pub simd fn divide(
 inline fn longest_piece(
   records: Records,
   route: [Segment],
-  turns: [Size],
+  turns: [RouteTurn],
   start: Size,
   min_passages: Int,
 ) -> (Piece, Size) {
@@ -65,8 +64,9 @@ inline fn longest_piece(
 
   // If enough cars took a turn, then enough drove the stretch before it.
   var joined = start, stop = route.size, taken: Size = 0
-  for at in turns {
-    longer = records.turn(visits, route[at - 1], route[at])
+  for turn in turns {
+    at = turn.at
+    longer = records.turn(visits, turn.exit, route[at])
     if longer.count < min_passages {
       stop = at
       break

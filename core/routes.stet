@@ -3,37 +3,41 @@
 
 import masks
 import cpu/simd
-import ./network { Road, RouteError, Segment, check_route, is_drivable, outside }
+import ./network { Link, RouteError, Segment, check_route, is_drivable, outside }
 
 // A route's steps are tested a row at a time, and a block's turns are gathered into one u64.
 const row_size = 16
 const block_size = 64
 
+// A caller's route is seldom in the cache, so this many lines of it are asked for at once.
+const prefetched_lines = 12
+
 // The roads, and for each, the segment that's `ahead` of it in its street, or else `outside`.
-pub type Network { pub readonly roads: List<Road>, pub readonly ahead: List<Segment> }
-  where roads.size <= outside and ahead.size == roads.size and every segment in 0..ahead.size {
+pub type Network { pub readonly links: List<Link>, pub readonly ahead: List<Segment> }
+  where links.size <= outside and ahead.size == links.size and every segment in 0..ahead.size {
     next = ahead[segment]
-    next == outside or (next < roads.size and roads[segment].to == roads[next].from)
+    next == outside or (next < links.size and links[segment].to == links[next].from)
   }
 
-pub fn Network.new(take roads: List<Road>, take ahead: List<Segment>) -> Network {
-  Network { roads, ahead }
+pub fn Network.new(take links: List<Link>, take ahead: List<Segment>) -> Network {
+  Network { links, ahead }
 }
 
-pub fn Network.size_in_bytes(self) -> Int { 16 * @roads.size + 4 * @ahead.size }
+pub fn Network.size_in_bytes(self) -> Int { 8 * @links.size + 4 * @ahead.size }
 
 // Calls `on_turn` with each position in a route whose segment isn't ahead of the one before. If the
 // route is refused, some of those calls may have been made.
 pub inline fn Network.each_turn(self, route: [Segment], on_turn: fn(Size)) fails RouteError {
-  tested claim succeeds == is_drivable(@roads, route)
+  tested claim succeeds == is_drivable(@links, route)
 
   if not @try_each_turn(route, on_turn) {
-    check_route(@roads, route)
+    check_route(@links, route)
     panic("a route that can be driven was refused")
   }
 }
 
 inline fn Network.try_each_turn(self, route: [Segment], on_turn: fn(Size)) -> Bool {
+  for line in 0..prefetched_lines { route.prefetch(16 * line) }
   if route.is_empty() or route[route.size - 1] >= @ahead.size { return false }
 
   var start: Size = 0, is_connected = true
@@ -41,8 +45,8 @@ inline fn Network.try_each_turn(self, route: [Segment], on_turn: fn(Size)) -> Bo
     var turning = turns_in_block(@ahead, route, start) else return false
     while turning != 0 {
       at = start + masks.first_set_bit(turning) + 1
-      if route[at] >= @roads.size { return false }
-      is_connected &= @roads[route[at - 1]].to == @roads[route[at]].from
+      if route[at] >= @links.size { return false }
+      is_connected &= @links[route[at - 1]].to == @links[route[at]].from
       on_turn(at)
       turning = masks.clear_first_set_bit(turning)
     }

@@ -1,6 +1,6 @@
 // A one-way ring of three roads, whose street is 0 1 2.
 fn ring() -> Network {
-  Network(List.filled_by(3, at => Road { from: at, to: (at + 1) % 3 }), [1, 2, outside])
+  Network(List.filled_by(3, at => Link { from: u32(at), to: u32((at + 1) % 3) }), [1, 2, outside])
 }
 
 fn laps(size: Size) -> List<Segment> { List.filled_by(size, at => u32(at % 3)) }

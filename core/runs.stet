@@ -1,71 +1,126 @@
 // A set of numbers that's stored as runs, and can count those below any limit without being
-// unpacked.
+// unpacked. The bytes are laid out as follows.
 //
-// Each run is one little-endian word, of the same 1 to 8 bytes. Its low bits are the run's first
-// number, and its high bits are how many numbers it and the runs before it have.
+//     starts      each run's first number, as a little-endian u16, or a u32 if the set is *wide*
+//     excesses    before each run, and after the last, how many more numbers than runs there have
+//                 been. Most runs are one number, so these are packed into a few bits each.
 
-// A word is read by one 8-byte load, so this many bytes of anything have to follow the last set.
-pub const padding = 8
+import hint
+import masks
+
+// How many starts are compared at once.
+const window = 32
+
+// Bytes are read a window at a time, so this many of anything have to follow the last set.
+pub const padding = 2 * window
+
+// A place among an index's bytes. At its capacity, an index takes less than a third of this range.
+pub type Offset = Int where 0 <= it < 1 << 40
 
 // The numbers from `start` up to `start + length`.
 pub data Run { start: u32, length: u32 }
 
-// The bytes in a word, less one, in the low three bits, and the bits in a start, less one, above
-// them.
+// The bits in an excess, plus `wide` if the set is.
 pub type Shape = u8
 
-inline fn word_size(shape: Shape) -> Int { Int(shape & 7) + 1 }
-inline fn start_bits(shape: Shape) -> Int { Int(shape >> 3) + 1 }
+const wide: u8 = 64
 
 // Appends the runs, with `base` taken off each start. They have to be in order, and not overlap.
-pub fn write(edit out: List<u8>, runs: [Run], base: u32) -> Shape {
+pub inline fn write(edit out: List<u8>, runs: [Run], base: u32) -> Shape {
   require runs.size > 0
 
-  bits = max(1, (runs[runs.size - 1].start - base).bit_width())
-  size = (bits + u32(runs.sum(run => Int(run.length))).bit_width()).ceil_div(8)
-
-  var at = out.size, total: u32 = 0
-  out.grow_by(runs.size * size + padding, 0)
-  for run in runs {
-    total += run.length
-    out.store_le64(at, (u64(total) << bits) | u64(run.start - base))
-    at += size
+  last = runs[runs.size - 1]
+  is_wide = last.start - base + Int(last.length) > 0xffff
+  if is_wide {
+    out.put_le32s(runs, run => run.start - base)
+  } else {
+    out.put_le16s(runs, run => u16(run.start - base))
   }
 
-  out.truncate(at)
-  u8((bits - 1) * 8 + size - 1)
+  bits = u32(runs.sum(run => Int(run.length)) - runs.size).bit_width()
+  var at = out.size, pending: u64 = 0, pending_bits = bits, excess: u32 = 0
+  end = at + ((runs.size + 1) * bits).ceil_div(8)
+  out.grow_to(end + 8, 0)
+  for run in runs {
+    at += pending_bits >> 3
+    pending >>= pending_bits & 56
+    pending_bits &= 7
+
+    excess += run.length - 1
+    pending |= u64(excess) << pending_bits
+    pending_bits += bits
+    out.store_le64(at, pending)
+  }
+
+  out.truncate(end)
+  u8(bits) | if is_wide { wide } else { 0 }
 }
 
-// A view of what `write` wrote, which is `bytes[start..end]`.
-pub data Runs { bytes: [u8], start: Size, end: Size, shape: Shape }
+// Returns how many of a set's numbers are below `low`, and how many are below `high`. `bytes`
+// starts with the `size` bytes that `write` wrote, and goes on past them.
+pub inline fn ranks(bytes: [u8], size: Offset, shape: Shape, low: u32, high: u32) -> (Int, Int) {
+  if shape >= wide { return wide_ranks(bytes, size, shape, low, high) }
+  bits = Int(shape)
+  count = u32(8 * size - bits) / u32(16 + bits)
+  low_limit = u16(min(low, 0xffff))
+  high_limit = u16(min(high, 0xffff))
 
-// Returns how many of the numbers are below `low`, and how many are below `high`.
-pub inline fn Runs.ranks(self, low: Int, high: Int) -> (Int, Int) {
-  size = word_size(@shape)
-
-  // The two searches are made side by side, with no branch but the loop's.
-  var below_low = Int(@start), below_high = Int(@start), candidates = (@end - @start) / size
-  while candidates > 1 {
+  // The two searches are made side by side, until each is down to one window.
+  var from_low: u32 = 0, from_high: u32 = 0, candidates = count
+  while candidates > window {
     half = candidates >> 1
-    below_low += half * size * Int(@start_at(below_low + half * size) < low)
-    below_high += half * size * Int(@start_at(below_high + half * size) < high)
+    from_low += half * u32(bytes.load_le16(2 * Int(from_low + half)) < low_limit)
+    from_high += half * u32(bytes.load_le16(2 * Int(from_high + half)) < high_limit)
     candidates -= half
   }
 
-  (@rank_in(below_low, low), @rank_in(below_high, high))
+  (
+    narrow_rank(bytes, count, bits, from_low, candidates, low_limit),
+    narrow_rank(bytes, count, bits, from_high, candidates, high_limit),
+  )
 }
 
-// `at` is the last run that starts below `limit`, or else the first run.
-inline fn Runs.rank_in(self, at: Int, limit: Int) -> Int {
-  before = @total_at(max(@start, at - word_size(@shape))) * Int(at > @start)
-  min(@total_at(at), before + max(0, limit - @start_at(at)))
+inline fn narrow_rank(
+  bytes: [u8],
+  count: u32,
+  bits: Int,
+  from: u32,
+  candidates: u32,
+  limit: u16,
+) -> Int {
+  starts = bytes[2 * Int(from)..2 * Int(from) + 2 * window]
+  below = masks.bitmask_x32(k => starts.load_le16(2 * k) < limit)
+  found = (u64(below) & ((u64(1) << candidates) - 1)).count_ones()
+  last = max(found, 1) - 1
+  rank_in(bytes, 16 * Int(count), bits, from + last, Int(limit) - starts.load_le16(2 * last))
 }
 
-inline fn Runs.start_at(self, at: Int) -> Int {
-  Int(@bytes.load_le64(at) & ((u64(1) << start_bits(@shape)) - 1))
+fn wide_ranks(bytes: [u8], size: Offset, shape: Shape, low: u32, high: u32) -> (Int, Int) {
+  hint.no_inline()
+  bits = Int(shape & (wide - 1))
+  count = (8 * size - bits) / (32 + bits)
+  var last_low = 0, last_high = 0, candidates = count
+  while candidates > 1 {
+    half = candidates >> 1
+    last_low += half * Int(bytes.load_le32(4 * (last_low + half)) < low)
+    last_high += half * Int(bytes.load_le32(4 * (last_high + half)) < high)
+    candidates -= half
+  }
+
+  (
+    rank_in(bytes, 32 * count, bits, last_low, Int(low) - bytes.load_le32(4 * last_low)),
+    rank_in(bytes, 32 * count, bits, last_high, Int(high) - bytes.load_le32(4 * last_high)),
+  )
 }
 
-inline fn Runs.total_at(self, at: Int) -> Int {
-  word = @bytes.load_le64(at) & (u64.max_value() >> (64 - 8 * word_size(@shape)))
-  Int(word >> start_bits(@shape))
+// `run` is the last run that starts below the limit, or else the first, and the limit is `beyond`
+// its start. The excesses begin at `first_bit`.
+inline fn rank_in(bytes: [u8], first_bit: Int, bits: Int, run: Int, beyond: Int) -> Int {
+  at = first_bit + run * bits
+  before = bits_at(bytes, at, bits)
+  run + min(bits_at(bytes, at + bits, bits) + 1, before + max(0, beyond))
+}
+
+inline fn bits_at(bytes: [u8], at: Int, bits: Int) -> Int {
+  Int((bytes.load_le64(at >> 3) >> (at & 7)) & ((u64(1) << bits) - 1))
 }

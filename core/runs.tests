@@ -4,16 +4,16 @@ import random
 fn ranks_of(runs: [Run], base: u32, low: Int, high: Int) -> (Int, Int) {
   var bytes = List.filled(3, u8(0xff))
   shape = write(edit bytes, runs, base)
-  end = bytes.size
-  bytes.grow_by(padding, 0xff)
-  Runs { bytes, start: 3, end, shape }.ranks(low - base, high - base)
+  size = bytes.size - 3
+  bytes.grow_by(padding, if low % 2 == 0 { 0 } else { 0xff })
+  ranks(bytes[3..], size, shape, u32(max(0, low - base)), u32(max(0, high - base)))
 }
 
 fn plain_rank(runs: [Run], limit: Int) -> Int {
   runs.sum(run => (limit - run.start).clamp(0, run.length))
 }
 
-// Mostly short runs, with gaps and a few long runs on a scale that needs words of any size.
+// Mostly short runs, with gaps and a few long runs on a scale that may make the set wide.
 fn random_runs(edit rng: random.Rng) -> List<Run> {
   scale = 1 << rng.below(23)
   var end = rng.below(1000)
@@ -54,7 +54,7 @@ test "the longest run takes a few bytes" {
   runs = [Run { start: 0, length: 0xffff_ffff }]
   var bytes = List<u8>()
   _ = write(edit bytes, runs, 0)
-  expect bytes.size == 5
+  expect bytes.size == 12
   expect ranks_of(runs, 0, 7, 0xffff_ffff) == (7, 0xffff_ffff)
 }
 
@@ -64,4 +64,11 @@ test "long runs that start late are read back" {
     Run { start: 3_000_000_000, length: 1_000_000_000 },
   ]
   expect ranks_of(runs, 0, 3_000_000_001, 4_000_000_000) == (2_000_000_001, 3_000_000_000)
+}
+
+test "a set is right on both sides of becoming wide" {
+  end = each(0xfffe, 0xffff, 0x1_0000, 0x1_0001)
+  runs = [Run { start: 0, length: 3 }, Run { start: u32(end - 2), length: 2 }]
+  expect ranks_of(runs, 0, end - 1, end) == (4, 5)
+  expect ranks_of(runs, 0, end - 2, 0xffff_ffff) == (3, 5)
 }

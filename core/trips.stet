@@ -1,7 +1,7 @@
 // Keeps trips as the turns that they took, leaving out each step straight along a street.
 
 import parallel
-import ./network { Road, RouteError, Segment, is_drivable, outside }
+import ./network { Road, RouteError, Segment, connect_alike, links_of, is_drivable, outside }
 import ./routes { Network }
 import ./streets { Streets }
 import ./turns { Turn, Turns, unseen }
@@ -11,8 +11,6 @@ pub const page_size = 1 << 16
 
 // The streets are chosen again each time that the text grows by this factor.
 const review_growth = 4
-
-const prefetched_lines = 11
 
 pub type Trips {
   pub readonly network: Network,
@@ -26,18 +24,17 @@ pub type Trips {
   next_review: Int,
 }
 
-pub fn Trips.new(take roads: List<Road>) -> Trips {
-  claim result.network.roads == old roads and result.text.size == 0
+pub fn Trips.new(roads: [Road]) -> Trips {
+  claim connect_alike(roads, result.network.links) and result.text.size == 0
 
   turns = Turns(roads.size)
   streets = Streets(roads.size, [], [])
   next_review = page_size + review_growth * roads.size
-  Trips { network: Network(roads, streets.ahead), turns, streets, next_review }
+  Trips { network: Network(links_of(roads), streets.ahead), turns, streets, next_review }
 }
 
 // Adds a trip, or refuses it and changes nothing.
 pub simd fn Trips.add(edit self, trip: [Segment]) fails RouteError {
-  for line in 1..=prefetched_lines { trip.prefetch(16 * line) }
   if trip.is_empty() { fail :empty }
 
   old_size = @pending.size
@@ -78,7 +75,7 @@ pub fn Trips.review(edit self) -> List<u32> {
   streets = Streets(@streets.ahead.size, @turns.all, counts)
   if streets.ahead != @streets.ahead {
     @text = @rewritten(streets)
-    @network = Network(@network.roads, streets.ahead)
+    @network = Network(@network.links, streets.ahead)
     @streets = streets
   }
 
