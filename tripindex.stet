@@ -68,9 +68,8 @@ pub fn Builder.add(edit self, trip: [Segment]) fails RouteError | Full {
 }
 
 pub fn Builder.finish(take self) -> Index {
-  var trips = take @trips
-  counts = trips.review()
-  Index { network: trips.network, records: building.build(trips, counts) }
+  (network, records) = building.build(take @trips)
+  Index { network, records }
 }
 
 // The trips, in compressed form. An index never changes.

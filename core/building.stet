@@ -3,7 +3,8 @@
 import parallel
 import ./layout { District, Layout }
 import ./records { Records, Written }
-import ./sorting { Sorter, TooAlike }
+import ./routes { Network }
+import ./sorting { Sorter, Unsuited }
 import ./transform
 import ./trips { Trips }
 
@@ -12,24 +13,34 @@ import ./trips { Trips }
 const min_district_stretches = 1 << 14
 const max_districts = 1024
 
-// `counts` is what the trips' last review returned.
-pub fn build(take trips: Trips, counts: [u32]) -> Records {
-  layout = Layout(trips.streets, trips.turns.all, counts)
+// Also returns the network, which is all that an index keeps of the trips.
+pub fn build(take added: Trips) -> (Network, Records) {
+  var trips = take added
+  counts = trips.review()
+  (network, streets, turns, taken) = trips.into_parts()
+  layout = Layout(streets, turns, counts)
+  (network, Records(layout.streets.segments.size, write_districts(layout, taken)))
+}
+
+fn write_districts(layout: Layout, take taken: List<u32>) -> List<Written> {
   districts = layout.districts(max(min_district_stretches, layout.stretch_count() / max_districts))
-  written = write_quickly(layout, districts, trips.text) catch TooAlike {} {
-    exits = transform.sort_stretches(layout, trips.text)
+  var text = take taken
+  write_quickly(layout, districts, edit text) catch Unsuited {} {
+    exits = transform.sort_stretches(layout, text)
     parallel.map(districts, district => {
       records.write(layout, district, exits[district.stretches.0..district.stretches.1])
     })
   }
-
-  Records(layout.streets.segments.size, written)
 }
 
-fn write_quickly(layout: Layout, districts: [District], text: [u32]) -> List<Written>
-    fails TooAlike {
-  sorter = Sorter(layout, districts, text)
+// If this fails, the text is as it was.
+fn write_quickly(layout: Layout, districts: [District], edit text: List<u32>) -> List<Written>
+    fails Unsuited {
+  sorter = Sorter(layout, districts, edit text)
   parallel.filled_by(districts.size, home => {
     records.write(layout, districts[home], sorter.sort(layout, home, districts[home]))
-  })
+  }) catch e {
+    text = sorter.into_turns(layout)
+    fail e
+  }
 }

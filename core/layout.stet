@@ -40,7 +40,10 @@ inline fn Ranking.of(
     keys[bound] = (u64(other) << 32) | u64(number)
   }
 
-  for place in 1..bounds.size { keys[bounds[place - 1]..bounds[place]].sort() }
+  for place in 1..bounds.size {
+    if bounds[place] - bounds[place - 1] > 1 { keys[bounds[place - 1]..bounds[place]].sort() }
+  }
+
   numbers = keys.map(key => u32.wrap(key))
   var ranks = List.filled(turns.size, unseen)
   for rank, number in numbers { ranks[number] = u32(rank) }

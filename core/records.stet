@@ -17,6 +17,7 @@
 part writing
 
 import hint
+import parallel
 import ./layout { District, Layout }
 import ./network { Segment }
 import ./reaches { Table }

@@ -12,7 +12,9 @@ fn prepared(road_count: Size, added: [List<Segment>]) -> (Layout, List<u32>) {
 
 fn sort_by_district(layout: Layout, text: [u32], min_stretches: Int) -> List<u32> {
   districts = layout.districts(min_stretches)
-  sorter = Sorter(layout, districts, text)
+  var turns = text.list()
+  sorter = Sorter(layout, districts, edit turns)
+  expect (copy sorter).into_turns(layout) == text
   List.filled_by(districts.size, home => sorter.sort(layout, home, districts[home])).flatten()
 }
 
@@ -62,5 +64,5 @@ test "both sorts order stretches by their whole history" (seed: u32) {
 
 test "histories that agree for very long are left to the other sort" {
   (layout, text) = prepared(1, [List.filled(500, u32(0))])
-  expect sort_by_district(layout, text, 1) fails TooAlike {}
+  expect sort_by_district(layout, text, 1) fails Unsuited {}
 }

@@ -9,8 +9,10 @@ import ./turns { Turn, Turns, unseen }
 // How many turns of the text one thread takes at a time.
 pub const page_size = 1 << 16
 
+const max_pending = 8 * page_size
+
 // The streets are chosen again each time that the text grows by this factor.
-const review_growth = 4
+const review_growth = 8
 
 pub type Trips {
   pub readonly network: Network,
@@ -18,7 +20,7 @@ pub type Trips {
   pub readonly streets: Streets,
   // The numbers of each trip's turns, from its start to its end, with the trips laid end to end.
   pub readonly text: List<u32> = [],
-  // The latest trips' turns, which join the text a page at a time so that all cores can number
+  // The latest trips' turns, which join the text in batches so that all cores can number
   // them.
   pending: List<Turn> = [],
   next_review: Int,
@@ -46,7 +48,7 @@ pub simd fn Trips.add(edit self, trip: [Segment]) fails RouteError {
   }
 
   pending.push(Turn { from: trip[trip.size - 1], to: outside })
-  if @pending.size >= page_size {
+  if @pending.size >= min(@next_review, max_pending) {
     @number_pending()
     if @text.size >= @next_review { _ = @review() }
   }
@@ -81,6 +83,12 @@ pub fn Trips.review(edit self) -> List<u32> {
 
   @next_review = page_size + review_growth * (@text.size + @streets.ahead.size)
   counts
+}
+
+// Gives up the network, the streets, the turns and the text, and frees the rest.
+pub fn Trips.into_parts(take self) -> (Network, Streets, List<Turn>, List<u32>) {
+  Trips { network, streets, turns, text, .. } = take self
+  (network, streets, turns.all, text)
 }
 
 fn Trips.page_count(self) -> Size { @text.size.ceil_div(page_size) }

@@ -52,7 +52,7 @@ test "trips and the counts of their turns outlast each change of streets" (seed:
 test "a text of several pages is reviewed as it grows" {
   var rng = random.new(1), trips = Trips(junction(7)), added = List<List<Segment>>()
   for stride in 1..3 {
-    for _ in 0..100 * stride {
+    for _ in 0..100 * stride * stride {
       trip = wander(7, stride, 700, edit rng)
       trips.add(trip)
       added.push(trip)

@@ -129,22 +129,22 @@ fn Summary.starting_at(self, start: Offset) -> Summary {
 
 // Joins the records and tables of all the districts.
 pub fn Records.new(segment_count: Size, districts: [Written]) -> Records {
-  var summaries = List.filled(segment_count, Summary {}), tables = List<Table>(), bytes = List<u8>()
-  padding = max(runs.padding, reaches.padding)
-  bytes.reserve_exact(header_size + districts.sum(written => written.bytes.size) + padding)
-  bytes.grow_by(header_size, 0)
-  store_size(edit bytes, 0)
-
-  for written in districts {
+  var summaries = List.filled(segment_count, Summary {}), tables = List<Table>()
+  var bounds: List<Int> = [header_size]
+  for number, written in districts {
+    offset = bounds[number]
     for (segment, summary) in written.summaries {
-      summaries[segment] = summary.starting_at(bytes.size + summary.start())
+      summaries[segment] = summary.starting_at(offset + summary.start())
       if summary.table != no_table { summaries[segment].table += u32(tables.size) }
     }
 
-    for table in written.tables { tables.push(Table { ..table, at: bytes.size + table.at }) }
-    bytes.extend(written.bytes)
+    for table in written.tables { tables.push(Table { ..table, at: offset + table.at }) }
+    bounds.push(offset + written.bytes.size)
   }
 
-  bytes.grow_by(padding, 0)
+  var bytes = List.filled(bounds[districts.size] + max(runs.padding, reaches.padding), u8(0))
+  store_size(edit bytes[..header_size], 0)
+  parallel.parts(edit bytes, bounds, (number, edit part) => part.copy_from(districts[number].bytes))
+  tables.shrink_to_fit()
   Records { summaries, tables, bytes }
 }
