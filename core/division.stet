@@ -33,6 +33,7 @@ pub simd fn divide(
   tested claim covers(result, route.size)
   tested claim every piece in result { is_enough_or_flagged(piece, min_passages) }
 
+  for turn in turns { records.prefetch_arrivals(turn.exit, route[turn.at]) }
   var pieces = List<Piece>(), start: Size = 0, turns_left = turns
   while start < route.size {
     decreases route.size - start

@@ -32,6 +32,7 @@ pub inline fn find_turns(network: Network, records: Records, route: [Segment]) -
 // Returns the visits to a route's last segment by the cars that drove all of it.
 pub inline fn follow(records: Records, route: [Segment], turns: [RouteTurn]) -> Visits {
   records.prefetch_exits(route[route.size - 1])
+  if turns.last() is some(turn) { records.prefetch_arrivals(turn.exit, route[turn.at]) }
   var visits = records.all_visits(route[0])
   for turn in turns {
     visits = records.turn(visits, turn.exit, route[turn.at])

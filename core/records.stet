@@ -81,6 +81,15 @@ pub inline fn Records.find_exit(self, segment: Segment, next: Segment) -> Exit {
   exit
 }
 
+// Asks for the reaches of the first cars that took an exit to `next`. Most exits have few enough
+// that this covers whichever of them the turn will give.
+pub inline fn Records.prefetch_arrivals(self, exit: Exit, next: Segment) {
+  table = @tables.get(@summaries[next].table) else return
+  for line in 0..prefetched_lines / 2 {
+    @bytes.prefetch(table.at + exit.arrival - table.first + 64 * line)
+  }
+}
+
 // Returns the visits to `next` by those of the cars that went straight on to an exit, and took it.
 pub inline fn Records.turn(self, visits: Visits, exit: Exit, next: Segment) -> Visits {
   if exit.size == 0 { return Visits { segment: next, start: 0, end: 0, count: 0 } }
@@ -156,7 +165,7 @@ pub inline fn Records.each_turn(self, visits: Visits, report: fn(Segment, u32)) 
   // Of a few cars, often none leave the street, which its table can tell without any runs.
   summary = @summaries[visits.segment]
   var leaving = visits.count
-  if @tables.get(summary.table) is some(table) and summary.position + 1 < table.street_size {
+  if @tables.get(summary.table) is some(table) and Int(summary.position) + 1 < table.street_size {
     cars = reaches.Cars {
       start: visits.start,
       end: visits.end,
