@@ -52,9 +52,9 @@ pub fn Builder.new(take roads: List<Road>) -> Builder {
 // Adds a trip. One that's refused changes nothing, so the caller can go on to the next.
 pub fn Builder.add(edit self, trip: [Segment]) fails RouteError | Full {
   spec links = (old @trips).network.links
-  tested claim succeeds == (is_drivable(links, trip) and trip.size < old @room)
-  tested claim if fails { identical(self, old self) }
-  tested claim if succeeds {
+  claim succeeds == (is_drivable(links, trip) and trip.size < old @room)
+  claim if fails { identical(self, old self) }
+  claim if succeeds {
     @room == old @room - trip.size - 1 and @trips.network.links == links
   }
 
@@ -81,7 +81,7 @@ pub fn Index.size_in_bytes(self) -> Int { @network.size_in_bytes() + @records.si
 // Finds the passages along a route. A route that can be driven but never was has none.
 pub simd fn Index.follow(self, route: [Segment]) -> Passages fails RouteError {
   from self
-  tested claim succeeds == is_drivable(@network.links, route)
+  claim succeeds == is_drivable(@network.links, route)
 
   turns = find_turns(@network, @records, route)
   Passages { index: self, visits: following.follow(@records, route, turns) }
@@ -95,9 +95,9 @@ pub type Piece = division.Piece
 // fewer even by itself becomes a thin piece. Among equal divisions, earlier pieces are the longest.
 pub simd fn Index.divide(self, route: [Segment], min_passages: Int) -> List<Piece>
     fails RouteError {
-  tested claim succeeds == is_drivable(@network.links, route)
-  tested claim if succeeds { covers(result, route.size) }
-  tested claim if succeeds {
+  claim succeeds == is_drivable(@network.links, route)
+  claim if succeeds { covers(result, route.size) }
+  claim if succeeds {
     every piece in result { is_enough_or_flagged(piece, min_passages) }
   }
 

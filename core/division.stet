@@ -30,8 +30,8 @@ pub simd fn divide(
   turns: [RouteTurn],
   min_passages: Int,
 ) -> List<Piece> {
-  tested claim covers(result, route.size)
-  tested claim every piece in result { is_enough_or_flagged(piece, min_passages) }
+  claim covers(result, route.size)
+  claim every piece in result { is_enough_or_flagged(piece, min_passages) }
 
   for turn in turns { records.prefetch_arrivals(turn.exit, route[turn.at]) }
   var pieces = List<Piece>(), start: Size = 0, turns_left = turns
@@ -57,6 +57,8 @@ inline fn longest_piece(
   min_passages: Int,
 ) -> (Piece, Size) {
   require start < route.size
+  claim result.0.start == start and start < result.0.end <= route.size
+  claim is_enough_or_flagged(result.0, min_passages)
 
   var visits = records.all_visits(route[start])
   if visits.count < min_passages {
@@ -67,6 +69,7 @@ inline fn longest_piece(
   var joined = start, stop = route.size, taken: Size = 0
   for turn in turns {
     at = turn.at
+    if at <= joined { panic("a route's turns are in order") }
     longer = records.turn(visits, turn.exit, route[at])
     if longer.count < min_passages {
       stop = at

@@ -31,7 +31,16 @@ pub fn links_of(roads: [Road]) -> List<Link> {
 
   // A junction is named after one of the roads that leave it.
   var names = Map<Int, Segment>()
-  for segment, road in roads { names[road.from] = u32(segment) }
+  for segment, road in roads {
+    invariant every junction: Int {
+      if names.get(junction) is some(name) { name < segment and roads[name].from == junction }
+    }
+
+    invariant every at in 0..segment { names.has(roads[at].from) }
+
+    names[road.from] = u32(segment)
+  }
+
   roads.map(road => Link {
     from: names.get(road.from) else outside,
     to: names.get(road.to) else outside,
