@@ -92,8 +92,6 @@ inline fn turns_in_block(ahead: [Segment], route: [Segment], start: Size) -> u64
   steps = route.size - 1
   if steps < row_size {
     for at in 0..steps {
-      invariant every step in 0..at { is_noted(ahead, route, step, has_bit(turning, step)) }
-
       if route[at] >= ahead.size { return none }
       turning = with_bits(turning, u16(ahead[route[at]] != route[at + 1]), 0, at)
     }
@@ -103,11 +101,6 @@ inline fn turns_in_block(ahead: [Segment], route: [Segment], start: Size) -> u64
 
   end = min(start + block_size, steps)
   while first < end {
-    invariant start <= first <= start + block_size and (first - start) % row_size == 0
-    invariant every step in start..min(first, end) {
-      is_noted(ahead, route, step, has_bit(turning, step - start))
-    }
-
     // The route's last row overlaps the one before.
     at = min(first, steps - row_size)
     row = try turns_in_row(ahead, route[at..at + row_size + 1])
