@@ -7,6 +7,8 @@ import ../demo/city { City, Junction }
 
 fn main() {
   busy_city()
+  whole_day()
+  crowded_streets()
   endless_loop()
   enormous_junction()
 }
@@ -32,14 +34,63 @@ fn busy_city() {
   }
 
   for _ in 0..100 {
-    trip = trips[rng.below(trips.size)]
-    route = trip[rng.below(trip.size)..].first_items(rng.between(1, 20))
-    (turns, ended) = read_every_trip(trips, route)
-    passages = index.follow(route)
-    next = passages.next_turns()
-    check(passages.count() == turns.values().sum() + ended, "the count")
-    check(next.ended == ended, "the trips that ended")
-    check(Map.of(next.turns, turn => (turn.segment, Int(turn.count))) == turns, "the turns")
+    check_answers(index, trips, part_of_a_trip(trips, 20, edit rng), 30)
+  }
+}
+
+// The size that the index is tuned for, at which the builder changes its streets several times.
+fn whole_day() {
+  var rng = random.new(8)
+  town = City(100, List.filled_by(40, _ => Junction { x: rng.below(100), y: rng.below(100) }))
+  trips = List.filled_by(1_000_000, _ => town.random_trip(edit rng))
+  index = index_of(town.roads, trips)
+  for trip in trips { check(index.follow(trip).count() > 0, "a trip is a passage") }
+
+  for _ in 0..6 {
+    check_answers(index, trips, part_of_a_trip(trips, 100, edit rng), 30)
+  }
+}
+
+// So many cars share each street that its runs and its table need their wide forms.
+fn crowded_streets() {
+  var rng = random.new(9)
+  trips = List.filled_by(300_000, _ => {
+    var at = rng.below(12)
+    List.filled_by(rng.between(1, 15), _ => {
+      at = (at + if rng.chance(0.2) { rng.below(4) } else { 1 }) % 12
+      u32(at)
+    })
+  })
+
+  roads = List.filled(12, Road { from: 0, to: 0 })
+  index = index_of(roads, trips)
+  for _ in 0..60 {
+    check_answers(index, trips, part_of_a_trip(trips, 15, edit rng), 1 << rng.below(19))
+  }
+
+  sorted_size = index_of(roads, trips.sorted()).size_in_bytes()
+  check(sorted_size == index.size_in_bytes(), "the order of the trips changes nothing")
+}
+
+fn part_of_a_trip(trips: [List<Segment>], max_size: Int, edit rng: random.Rng) -> List<Segment> {
+  trip = trips[rng.below(trips.size)]
+  trip[rng.below(trip.size)..].first_items(rng.between(1, max_size)).list()
+}
+
+fn check_answers(index: Index, trips: [List<Segment>], route: [Segment], min_passages: Int) {
+  (turns, ended) = read_every_trip(trips, route)
+  passages = index.follow(route)
+  next = passages.next_turns()
+  check(passages.count() == turns.values().sum() + ended, "the count")
+  check(next.ended == ended, "the trips that ended")
+  check(Map.of(next.turns, turn => (turn.segment, Int(turn.count))) == turns, "the turns")
+
+  for piece in index.divide(route, min_passages) {
+    (piece_turns, piece_ended) = read_every_trip(trips, route[piece.start..piece.end])
+    check(piece.count == piece_turns.values().sum() + piece_ended, "a piece's count")
+    if route.get(piece.end) is some(after) {
+      check((piece_turns.get(after) else 0) < min_passages, "a piece is as long as it can be")
+    }
   }
 }
 
