@@ -16,7 +16,6 @@
 
 part writing
 
-import hint
 import parallel
 import ./layout { District, Layout }
 import ./network { Segment }
@@ -144,8 +143,6 @@ simd fn Records.drive_without_table(
   require stretch.size > 0
   claim result.0 < stretch.size
   claim if visits.count >= min_count { result.1.count >= min_count }
-
-  hint.no_inline()
 
   var reached = visits
   for at in 1..stretch.size {

@@ -5,7 +5,6 @@
 //     excesses    before each run, and after the last, how many more numbers than runs there have
 //                 been. Most runs are one number, so these are packed into a few bits each.
 
-import hint
 import masks
 
 // How many starts are compared at once.
@@ -59,7 +58,10 @@ pub inline fn write(edit out: List<u8>, runs: [Run], base: u32) -> Shape {
 // Returns how many of a set's numbers are below `low`, and how many are below `high`. `bytes`
 // starts with the `size` bytes that `write` wrote, and goes on past them.
 pub inline fn ranks(bytes: [u8], size: Offset, shape: Shape, low: u32, high: u32) -> (Int, Int) {
-  if shape >= wide { return wide_ranks(bytes, size, shape, low, high) }
+  if shape >= wide {
+    return (wide_rank(bytes, size, shape, low), wide_rank(bytes, size, shape, high))
+  }
+
   bits = Int(shape)
   count = u32(8 * size - bits) / u32(16 + bits)
   low_limit = u16(min(low, 0xffff))
@@ -95,22 +97,17 @@ inline fn narrow_rank(
   rank_in(bytes, 16 * Int(count), bits, from + last, Int(limit) - starts.load_le16(2 * last))
 }
 
-fn wide_ranks(bytes: [u8], size: Offset, shape: Shape, low: u32, high: u32) -> (Int, Int) {
-  hint.no_inline()
+fn wide_rank(bytes: [u8], size: Offset, shape: Shape, limit: u32) -> Int {
   bits = Int(shape & (wide - 1))
   count = (8 * size - bits) / (32 + bits)
-  var last_low = 0, last_high = 0, candidates = count
+  var last = 0, candidates = count
   while candidates > 1 {
     half = candidates >> 1
-    last_low += half * Int(bytes.load_le32(4 * (last_low + half)) < low)
-    last_high += half * Int(bytes.load_le32(4 * (last_high + half)) < high)
+    last += half * Int(bytes.load_le32(4 * (last + half)) < limit)
     candidates -= half
   }
 
-  (
-    rank_in(bytes, 32 * count, bits, last_low, Int(low) - bytes.load_le32(4 * last_low)),
-    rank_in(bytes, 32 * count, bits, last_high, Int(high) - bytes.load_le32(4 * last_high)),
-  )
+  rank_in(bytes, 32 * count, bits, last, Int(limit) - bytes.load_le32(4 * last))
 }
 
 // `run` is the last run that starts below the limit, or else the first, and the limit is `beyond`

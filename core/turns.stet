@@ -1,6 +1,5 @@
 // Numbers the turns that trips have taken, in the order in which they were first seen.
 
-import hint
 import ./network { Segment, outside }
 
 // No turn has this number, since the index's capacity leaves room for fewer.
@@ -50,12 +49,7 @@ pub inline fn Turns.find(self, turn: Turn) -> u32 {
     complement |= ~slots.numbers[k] * u32(slots.nexts[k] == turn.to)
   }
 
-  if complement != 0 { ~complement } else { @find_in_overflow(turn) }
-}
-
-fn Turns.find_in_overflow(self, turn: Turn) -> u32 {
-  hint.no_inline()
-  @overflow.get(turn) else unseen
+  if complement != 0 { ~complement } else { @overflow.get(turn) else unseen }
 }
 
 // Returns a turn's number, and gives it one if it's new.
