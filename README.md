@@ -62,19 +62,33 @@ A *passage* is one time that a trip drove every segment of a route consecutively
 A trip or a route is refused with a `RouteError` if it's empty, names an unknown segment or is disconnected. U-turns and loops are allowed. The roads, the trips and all of the trips' segments can add up to 2^32 - 1, beyond which `add` fails with `Full`.
 
 ## How it works
-Each segment has a record of the turn that every visit to it took next, ordered by the roads that led there (core/transform.stet). That's a graph form of the Burrows-Wheeler transform. Cars that came the same way tend to go the same way, so the turns form long runs, which are packed into bits (core/runs.stet). A route's passages are one range of its last segment's record, and each turn maps that range to a range of the next record (core/records.stet).
+Each segment has a record of the turns that were taken from it, as runs of cars that are ordered by the roads that led there (core/records.stet, core/runs.stet). That's a graph form of the Burrows-Wheeler transform. A route's passages are one range of those cars, and each turn narrows it to a range on the next segment.
 
-A turn costs a binary search and a scan of at most two blocks, each of 8 runs for every exit that's been taken from the segment. These times are from one core of an x86-64 machine, for routes of up to 20 segments:
+Most steps of a trip go straight on, so the index does no work for those:
+- The builder learns *streets*, which are chains of segments that most cars follow (core/streets.stet). It keeps only the turns that leave one, which is about a tenth of a city trip's steps.
+- A car keeps its number all along a street. So a record only has runs for the cars that turned off or ended, and going straight on leaves a range as it is.
+- A street also has a table of how far each car drove along it, which says at once how many of a range are left (core/reaches.stet). It takes two fifths of the index, and makes questions about five times faster. It's left out where trips repeat so much that it would dwarf the runs.
+
+`finish`, and now and then `add`, use all cores. Cars are sorted by their last few turns (core/sorting.stet), or by a slower suffix sort that takes linear time if many trips are alike for dozens of turns (core/transform.stet).
+
+## Speed
+These times are from a shared x86-64 machine with four cores, and vary by a fifth from run to run. bench/load.stet indexes a million trips on 39,600 roads, and asks all three questions about 300,000 routes of 5 to 100 segments:
+
+| Add | Finish | Ask | Index | Peak memory while building |
+|-:|-:|-:|-:|-:|
+| 0.26 s | 0.14 s | 0.49 s | 20 MB | 91 MB |
+
+bench/main.stet takes the number of trips and the city's width, and asks about routes of up to 20 segments:
 
 | Trips | Roads | Segments driven | Index | Build | Count a route | Count by reading every trip |
 |-:|-:|-:|-:|-:|-:|-:|
-| 100,000 | 9,800 | 3.4 million | 1.2 MB | 0.2 s | 1.4 µs | 3 ms |
-| 1,000,000 | 39,600 | 68 million | 11 MB | 6 s | 3 µs | 76 ms |
-| 3,000,000 | 159,200 | 411 million | 57 MB | 43 s | 6 µs | 400 ms |
-
-Building takes far more memory than the index does. The benchmark peaks at about 15 bytes for each segment driven, including its own copy of the trips. For the second row, run:
+| 100,000 | 9,800 | 3.4 million | 2 MB | 0.03 s | 0.2 µs | 4 ms |
+| 1,000,000 | 39,600 | 68 million | 20 MB | 0.3 s | 0.3 µs | 75 ms |
+| 3,000,000 | 159,200 | 411 million | 110 MB | 2.1 s | 0.6 µs | 500 ms |
 
     stet build bench/main.stet -o tmp/bench && tmp/bench 1000000 100
+
+The index is largest for trips that seldom go straight on: random walks take about 3 bytes a segment. bench/odd.stet times those and other unusual inputs.
 
 ## What's proved, and what's tested
 Proved, for every call that returns:
@@ -82,8 +96,11 @@ Proved, for every call that returns:
 - `follow` and `divide` refuse exactly the routes that are empty, disconnected or have an unknown segment.
 - A division's pieces cover the route in order, with no gap or overlap. A piece is flagged exactly when the count that it reports is below the minimum, and a flagged piece is one segment. That the count is right is only tested.
 
+A route is checked by vector code, and one that it turns down is checked again by a plain loop, which names the fault. If that found none, the call would panic. That this never happens is only tested.
+
 Only tested, against a plain version that reads every trip (tests/plain.tests):
 - Counts, next turns and the trips that ended are right, and the last two add up to the first.
 - No division has fewer pieces.
+- An accepted trip is stored as it was given, and `finish` keeps the builder's roads.
 
-test/large.stet also checks counts and turns on millions of segments. Indexing and arithmetic in the compressed code are checked at run time, so a slip there would panic and not read out of range.
+test/large.stet also checks counts, turns and divisions on up to a million trips. Indexing and arithmetic in the compressed code are checked at run time, so a slip there would panic and not read out of range.
