@@ -22,6 +22,17 @@ pub const padding = block_size
 // A table starts at byte `at`, and is for the `stretch_count` stretches from number `first` on.
 pub data Table { at: Offset, first: u32, stretch_count: u32, street_size: u16, is_wide: Bool }
 
+// The last checkpoint is at the end of the street's stretches, unless the one before is near
+// enough.
+inline fn Table.checkpoint_count(self) -> Int { (Int(@stretch_count) + window_size) / spacing }
+
+// The byte at which a checkpoint starts, counting from 0.
+inline fn Table.checkpoint_at(self, number: Int) -> Int {
+  @at + @stretch_count + number * (Int(@street_size) << (1 + Int(@is_wide)))
+}
+
+inline fn Table.end(self) -> Int { @checkpoint_at(@checkpoint_count()) }
+
 pub fn write(edit out: List<u8>, reaches: [u8], first: u32, street_size: u16) -> Table {
   table = Table {
     at: out.size,
@@ -33,9 +44,8 @@ pub fn write(edit out: List<u8>, reaches: [u8], first: u32, street_size: u16) ->
 
   out.extend(reaches)
 
-  // The last checkpoint is at the end, unless the one before is near enough.
   var stopped = [u32(0); 256], through = [u32(0); 256]
-  for number in 0..(reaches.size + window_size) / spacing {
+  for number in 0..table.checkpoint_count() {
     for reach in reaches.chunk_up_to(number, spacing) { stopped[reach] += 1 }
 
     var total: u32 = 0
@@ -61,7 +71,7 @@ pub data Cars { start: u32, end: u32, count: u32, position: u8 }
 // Returns how many of the next `steps` the cars drive while `min_count` of them are left, and how
 // many are left there.
 pub simd fn Table.drive(self, bytes: [u8], cars: Cars, steps: u8, min_count: Int) -> (u8, u32) {
-  require steps > 0
+  require steps > 0, @end() + padding <= bytes.size
 
   low = max(cars.start, @first) - @first
   high = max(cars.end, @first) - @first
@@ -112,9 +122,7 @@ inline fn Table.prefix(self, bytes: [u8], count: u32) -> Prefix {
   counted = min(nearest * spacing, @stretch_count)
   shift = 1 + Int(@is_wide)
   Prefix {
-    checkpoint: bytes[
-      @at + @stretch_count + (max(nearest, 1) - 1) * (Int(@street_size) << shift)..
-    ],
+    checkpoint: bytes[@checkpoint_at(max(nearest, 1) - 1)..],
     shift,
     mask: u32(((1 << (8 << shift)) - 1) * Int(nearest > 0)),
     between: Window(bytes, @at + min(count, counted), (count - counted).abs()),
