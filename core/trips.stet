@@ -78,9 +78,10 @@ pub fn Trips.review(edit self) -> List<u32> {
   if streets.ahead != @streets.ahead {
     @text = @rewritten(streets)
     @network = Network(@network.links, streets.ahead)
-    @streets = streets
   }
 
+  // The same streets may be laid in another order, which mustn't depend on the earlier ones.
+  @streets = streets
   @next_review = page_size + review_growth * (@text.size + @streets.ahead.size)
   counts
 }

@@ -65,6 +65,14 @@ test "a text of several pages is reviewed as it grows" {
   expect trips.list() == added
 }
 
+test "the streets that suited earlier trips leave no trace" {
+  // Each road stays a street of its own, but road 0 becomes a ring, and rings are laid last.
+  var trips = Trips(junction(3))
+  trips.add([0, 0])
+  _ = trips.review()
+  expect trips.streets.segments == [1, 2, 0]
+}
+
 test "a refused trip changes nothing, even if it starts as others did" {
   roads: List<Road> = [Road { from: 0, to: 1 }, Road { from: 1, to: 2 }, Road { from: 1, to: 0 }]
   var trips = Trips(roads)

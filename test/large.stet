@@ -9,6 +9,7 @@ fn main() {
   busy_city()
   whole_day()
   crowded_streets()
+  shuffled_trips()
   endless_loop()
   enormous_junction()
 }
@@ -64,12 +65,38 @@ fn crowded_streets() {
 
   roads = List.filled(12, Road { from: 0, to: 0 })
   index = index_of(roads, trips)
+  sorted_index = index_of(roads, trips.sorted())
   for _ in 0..60 {
-    check_answers(index, trips, part_of_a_trip(trips, 15, edit rng), 1 << rng.below(19))
+    (route, min_passages) = (part_of_a_trip(trips, 15, edit rng), 1 << rng.below(19))
+    check_answers(index, trips, route, min_passages)
+    check_alike(index, sorted_index, route, min_passages)
   }
+}
 
-  sorted_size = index_of(roads, trips.sorted()).size_in_bytes()
-  check(sorted_size == index.size_in_bytes(), "the order of the trips changes nothing")
+// Every turn is about as common, so each order of the trips has other streets along the way.
+fn shuffled_trips() {
+  var rng = random.new(2)
+  var trips =
+    List.filled_by(30_000, _ => { List.filled_by(rng.between(1, 4), _ => u32(rng.below(3))) })
+
+  roads = List.filled(3, Road { from: 0, to: 0 })
+  index = index_of(roads, trips)
+  for _ in 0..100 {
+    rng.shuffle(edit trips)
+    check_alike(index, index_of(roads, trips), trips[0], 1 << rng.below(15))
+  }
+}
+
+// The two indexes have the same trips, which were added in different orders.
+fn check_alike(index: Index, other: Index, route: [Segment], min_passages: Int) {
+  (passages, others) = (index.follow(route), other.follow(route))
+  check(index.size_in_bytes() == other.size_in_bytes(), "the size in another order")
+  check(passages.count() == others.count(), "the count in another order")
+  check(passages.next_turns() == others.next_turns(), "the turns in another order")
+  check(
+    index.divide(route, min_passages) == other.divide(route, min_passages),
+    "the pieces in another order",
+  )
 }
 
 fn part_of_a_trip(trips: [List<Segment>], max_size: Int, edit rng: random.Rng) -> List<Segment> {

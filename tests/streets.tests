@@ -54,10 +54,3 @@ test "answers are right where trips are alike for hundreds of turns" {
   trips = List.filled_by(6, at => line[10 * at..600 - 7 * at].list())
   expect_plain_answers(worlds.loops(5, trips), edit rng)
 }
-
-test "the order of the trips doesn't change the index's size" (seed: u32) {
-  var rng = random.new(seed)
-  world = commuter_world(edit rng, rng.between(1, 100), 1)
-  expect World { ..world, trips: world.trips.reversed() }.index().size_in_bytes()
-    == world.index().size_in_bytes()
-}
