@@ -40,7 +40,9 @@ Full is Shown {
 pub type Builder { trips: Trips, room: Int }
   claim @room <= capacity - @trips.network.links.size
 
+// Panics if there are more roads than the `capacity`, since a Segment couldn't name them all.
 pub fn Builder.new(take roads: List<Road>) -> Builder {
+  require roads.size <= capacity
   claim connect_alike(old roads, result.trips.network.links)
     and result.room == capacity - (old roads).size
   claim result.trips.text.size == 0
