@@ -8,7 +8,7 @@ pub module
 import ./core/building
 import ./core/division { covers, is_enough_or_flagged }
 import ./core/following { find_turns }
-import ./core/network { check_route, connect_alike, is_drivable, outside }
+import ./core/network { check_route, connect_alike, is_drivable, is_first_fault, outside }
 import ./core/records { Records, Visits }
 import ./core/routes { Network }
 import ./core/suffixes
@@ -55,6 +55,8 @@ pub fn Builder.new(take roads: List<Road>) -> Builder {
 pub fn Builder.add(edit self, trip: [Segment]) fails RouteError | Full {
   spec links = (old @trips).network.links
   claim succeeds == (is_drivable(links, trip) and trip.size < old @room)
+  claim if fails RouteError(fault) { is_first_fault(links, trip, fault) }
+  claim if fails Full {} { is_drivable(links, trip) }
   claim if fails { identical(self, old self) }
   claim if succeeds {
     @room == old @room - trip.size - 1 and @trips.network.links == links
@@ -70,6 +72,8 @@ pub fn Builder.add(edit self, trip: [Segment]) fails RouteError | Full {
 }
 
 pub fn Builder.finish(take self) -> Index {
+  claim result.network.links == @trips.network.links
+
   (network, records) = building.build(take @trips)
   Index { network, records }
 }
@@ -84,6 +88,7 @@ pub fn Index.size_in_bytes(self) -> Int { @network.size_in_bytes() + @records.si
 pub simd fn Index.follow(self, route: [Segment]) -> Passages fails RouteError {
   from self
   claim succeeds == is_drivable(@network.links, route)
+  claim if fails fault { is_first_fault(@network.links, route, fault) }
 
   turns = find_turns(@network, @records, route)
   Passages { index: self, visits: following.follow(@records, route, turns) }
@@ -98,6 +103,7 @@ pub type Piece = division.Piece
 pub simd fn Index.divide(self, route: [Segment], min_passages: Int) -> List<Piece>
     fails RouteError {
   claim succeeds == is_drivable(@network.links, route)
+  claim if fails fault { is_first_fault(@network.links, route, fault) }
   claim if succeeds { covers(result, route.size) }
   claim if succeeds {
     every piece in result { is_enough_or_flagged(piece, min_passages) }

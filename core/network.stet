@@ -70,8 +70,24 @@ pub spec fn is_drivable(links: [Link], route: [Segment]) -> Bool {
   route.size > 0 and is_connected(links, route)
 }
 
+// The route has that fault, and nothing is wrong with it before there.
+pub spec fn is_first_fault(links: [Link], route: [Segment], fault: RouteError) -> Bool {
+  match fault {
+    :empty => route.size == 0
+    :unknown_segment(at) =>
+      0 <= at < route.size and is_connected(links, route[..at]) and route[at] >= links.size
+    :disconnected(at) => {
+      0 < at < route.size
+        and is_connected(links, route[..at])
+        and route[at] < links.size
+        and links[route[at - 1]].to != links[route[at]].from
+    }
+  }
+}
+
 pub fn check_route(links: [Link], route: [Segment]) fails RouteError {
   claim succeeds == is_drivable(links, route)
+  claim if fails fault { is_first_fault(links, route, fault) }
   claim never panics
 
   if route.is_empty() { fail :empty }

@@ -3,7 +3,7 @@
 
 import masks
 import cpu/simd
-import ./network { Link, RouteError, Segment, check_route, is_drivable, outside }
+import ./network { Link, RouteError, Segment, check_route, is_drivable, is_first_fault, outside }
 
 // A route's steps are tested a row at a time, and a block's turns are gathered into one u64.
 const row_size = 16
@@ -29,6 +29,7 @@ pub fn Network.size_in_bytes(self) -> Int { 8 * @links.size + 4 * @ahead.size }
 // route is refused, some of those calls may have been made.
 pub inline fn Network.each_turn(self, route: [Segment], on_turn: fn(Size)) fails RouteError {
   claim succeeds == is_drivable(@links, route)
+  claim if fails fault { is_first_fault(@links, route, fault) }
 
   if not @try_each_turn(route, on_turn) {
     check_route(@links, route)
