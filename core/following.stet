@@ -13,10 +13,10 @@ pub inline fn find_turns(network: Network, records: Records, route: [Segment]) -
     fails RouteError {
   var turns = List<RouteTurn>()
   turns.reserve(16)
-  network.each_turn(route, at => {
-    records.prefetch_summary(route[at - 1])
-    records.prefetch_summary(route[at])
-    turns.push(RouteTurn { at, exit: Exit.untaken() })
+  network.push_turns(route, edit turns, (at, from, to) => {
+    records.prefetch_summary(from)
+    records.prefetch_summary(to)
+    RouteTurn { at, exit: Exit.untaken() }
   })
 
   records.prefetch_summary(route[0])

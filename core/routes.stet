@@ -25,15 +25,57 @@ pub fn Network.new(take links: List<Link>, take ahead: List<Segment>) -> Network
 
 pub fn Network.size_in_bytes(self) -> Int { 8 * @links.size + 4 * @ahead.size }
 
-// Calls `on_turn` with each position in a route whose segment isn't ahead of the one before. If the
-// route is refused, some of those calls may have been made.
-pub inline fn Network.each_turn(self, route: [Segment], on_turn: fn(Size)) fails RouteError {
-  claim succeeds == is_drivable(@links, route)
-  claim if fails fault { is_first_fault(@links, route, fault) }
+// A car that drives from one segment to the other stays on its street.
+pub spec fn is_straight(ahead: [Segment], from: Segment, to: Segment) -> Bool {
+  from < ahead.size and ahead[from] == to
+}
 
-  if not @try_each_turn(route, on_turn) {
+// The positions before `end` at which a route's segment isn't straight ahead of the one before.
+pub spec fn turns_before(ahead: [Segment], route: [Segment], end: Size) -> List<Size> {
+  require end <= route.size
+  decreases end
+  claim every at in result { 1 <= at < end }
+
+  if end <= 1 { return [] }
+  earlier = turns_before(ahead, route, end - 1)
+  if is_straight(ahead, route[end - 2], route[end - 1]) { earlier } else { earlier + [end - 1] }
+}
+
+spec fn items_before<T: Exact>(
+  ahead: [Segment],
+  route: [Segment],
+  end: Size,
+  make: fn(Size, Segment, Segment) -> T,
+) -> List<T> {
+  require end <= route.size
+
+  turns_before(ahead, route, end).map(at => make(at, route[at - 1], route[at]))
+}
+
+// Pushes an item for each of a route's turns, which `make` makes from its position and the segments
+// that it's from and to. If the route is refused, nothing is pushed.
+pub inline fn Network.push_turns<T: Plain>(
+  self,
+  route: [Segment],
+  edit out: List<T>,
+  make: fn(Size, Segment, Segment) -> T,
+) fails RouteError {
+  claim succeeds == is_drivable(@links, route)
+  claim if fails fault {
+    is_first_fault(@links, route, fault) and identical(out, old out)
+  }
+
+  claim if succeeds {
+    identical(out, old out + items_before(@ahead, route, route.size, make))
+  }
+
+  claim never panics
+
+  old_size = out.size
+  if not @try_push_turns(route, edit out, make) {
+    out.truncate(old_size)
     check_route(@links, route)
-    panic("a route that can be driven was refused")
+    never
   }
 }
 
@@ -42,57 +84,99 @@ spec fn is_joined(links: [Link], route: [Segment], step: Int) -> Bool {
     and (route[step + 1] >= links.size or links[route[step]].to == links[route[step + 1]].from)
 }
 
-// The step is from a known segment, and goes straight on unless its bit is set.
+// The step is from a known segment, and goes straight on exactly if its bit isn't set.
 spec fn is_noted(ahead: [Segment], route: [Segment], step: Int, is_set: Bool) -> Bool {
-  route[step] < ahead.size and (is_set or ahead[route[step]] == route[step + 1])
+  route[step] < ahead.size and is_set == (ahead[route[step]] != route[step + 1])
 }
 
-inline fn Network.try_each_turn(self, route: [Segment], on_turn: fn(Size)) -> Bool {
-  claim if result { is_drivable(@links, route) }
+inline fn Network.try_push_turns<T: Plain>(
+  self,
+  route: [Segment],
+  edit out: List<T>,
+  make: fn(Size, Segment, Segment) -> T,
+) -> Bool {
+  claim result == is_drivable(@links, route)
+  claim out.size >= (old out).size and identical(out[..(old out).size], old out)
+  claim if result {
+    identical(out, old out + items_before(@ahead, route, route.size, make))
+  }
 
   for line in 0..prefetched_lines { route.prefetch(16 * line) }
   if route.is_empty() or route[route.size - 1] >= @ahead.size { return false }
 
+  // The turns before this position have been pushed.
+  spec var done = 1
   var start: Size = 0, is_connected = true
   while start < route.size - 1 {
-    invariant if is_connected {
-      every step in 0..min(start, route.size - 1) { is_joined(@links, route, step) }
-    }
+    invariant start % block_size == 0 or start == route.size
+    invariant done == min(start + 1, route.size)
+    invariant is_connected == every step in 0..done - 1 { is_joined(@links, route, step) }
+    invariant identical(out, old out + items_before(@ahead, route, done, make))
 
     var turning = turns_in_block(@ahead, route, start) else return false
+    spec end = min(start + block_size + 1, route.size)
+    prove every step in start..end - 1 { route[step + 1] < @ahead.size or step == end - 2 }
     while turning != 0 {
-      invariant if is_connected {
-        every step in 0..min(start + block_size, route.size - 1) {
-          has_bit(turning, step - start) or is_joined(@links, route, step)
-        }
+      invariant start < done <= end
+      invariant every k in 0..64 {
+        has_bit(turning, k)
+          == (done <= start + k + 1 < end and @ahead[route[start + k]] != route[start + k + 1])
       }
+
+      invariant is_connected == every step in 0..done - 1 { is_joined(@links, route, step) }
+      invariant identical(out, old out + items_before(@ahead, route, done, make))
 
       at = start + masks.first_set_bit(turning) + 1
       if route[at] >= @links.size { return false }
+      prove every step in done - 1..at - 1 {
+        not has_bit(turning, step - start) and @ahead[route[step]] == route[step + 1]
+      }
+
+      proof no_turns_between(@ahead, route, done, at)
       is_connected &= @links[route[at - 1]].to == @links[route[at]].from
-      on_turn(at)
+      out.push(make(at, route[at - 1], route[at]))
       turning = masks.clear_first_set_bit(turning)
+      spec done = at + 1
     }
 
+    prove every step in done - 1..end - 1 {
+      not has_bit(turning, step - start) and @ahead[route[step]] == route[step + 1]
+    }
+
+    proof no_turns_between(@ahead, route, done, end)
+    spec done = end
     start = min(start + block_size, route.size)
   }
 
   is_connected
 }
 
+proof fn no_turns_between(ahead: [Segment], route: [Segment], start: Size, end: Size) {
+  require 1 <= start <= end <= route.size
+  require every step in start - 1..end - 1 { is_straight(ahead, route[step], route[step + 1]) }
+  claim turns_before(ahead, route, end) == turns_before(ahead, route, start)
+}
+
 // Turns are too irregular to branch on, so this returns a bit for each step from `start` on.
 inline fn turns_in_block(ahead: [Segment], route: [Segment], start: Size) -> u64? {
   require ahead.size > 0, start < route.size - 1, route.size > row_size or start == 0
+  spec last = min(start + block_size, route.size - 1)
+  claim if result is none {
+    any segment in route { segment >= ahead.size }
+  }
+
   claim if result is some(bits) {
-    every step in start..min(start + block_size, route.size - 1) {
-      is_noted(ahead, route, step, has_bit(bits, step - start))
-    }
+    (every step in start..last { is_noted(ahead, route, step, has_bit(bits, step - start)) })
+      and every k in last - start..64 { not has_bit(bits, k) }
   }
 
   var turning: u64 = 0, first = start
   steps = route.size - 1
   if steps < row_size {
     for at in 0..steps {
+      invariant every step in 0..at { is_noted(ahead, route, step, has_bit(turning, step)) }
+      invariant every k in at..64 { not has_bit(turning, k) }
+
       if route[at] >= ahead.size { return none }
       turning = with_bits(turning, u16(ahead[route[at]] != route[at + 1]), 0, at)
     }
@@ -102,6 +186,13 @@ inline fn turns_in_block(ahead: [Segment], route: [Segment], start: Size) -> u64
 
   end = min(start + block_size, steps)
   while first < end {
+    invariant (first - start) % row_size == 0 and start <= first <= start + block_size
+    invariant every step in start..min(first, end) {
+      is_noted(ahead, route, step, has_bit(turning, step - start))
+    }
+
+    invariant every k in min(first, end) - start..64 { not has_bit(turning, k) }
+
     // The route's last row overlaps the one before.
     at = min(first, steps - row_size)
     row = try turns_in_row(ahead, route[at..at + row_size + 1])
@@ -124,6 +215,10 @@ inline fn with_bits(bits: u64, row: u16, from: Int, to: Int) -> u64 {
 
 inline fn turns_in_row(ahead: [Segment], row: [Segment]) -> u16? {
   require row.size == row_size + 1, ahead.size > 0
+  claim if result is none {
+    any segment in row { segment >= ahead.size }
+  }
+
   claim if result is some(bits) {
     every k in 0..row_size { is_noted(ahead, row, k, has_bit(bits, k)) }
   }

@@ -8,13 +8,18 @@ fn laps(size: Size) -> List<Segment> { List.filled_by(size, at => u32(at % 3)) }
 test "every turn is reported, whatever the route's size" {
   for size in 1..3 * block_size {
     var found = List<Int>()
-    ring().each_turn(laps(size), at => found.push(at))
+    ring().push_turns(laps(size), edit found, (at, _, _) => at)
     expect found == List.filled_by((size - 1) / 3, lap => 3 * lap + 3)
   }
 }
 
 fn fault(route: [Segment]) -> RouteError? {
-  ring().each_turn(route, _ => {}) catch e { return e }
+  var found: List<Int> = [7]
+  ring().push_turns(route, edit found, (at, _, _) => at) catch e {
+    expect found == [7]
+    return e
+  }
+
   none
 }
 

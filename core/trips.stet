@@ -39,15 +39,13 @@ pub fn Trips.new(roads: [Road]) -> Trips {
 pub simd fn Trips.add(edit self, trip: [Segment]) fails RouteError {
   if trip.is_empty() { fail :empty }
 
-  old_size = @pending.size
-  edit pending = @pending
-  pending.push(Turn { from: outside, to: trip[0] })
-  @network.each_turn(trip, at => pending.push(Turn { from: trip[at - 1], to: trip[at] })) catch e {
-    pending.truncate(old_size)
+  @pending.push(Turn { from: outside, to: trip[0] })
+  @network.push_turns(trip, edit @pending, (_, from, to) => Turn { from, to }) catch e {
+    _ = @pending.pop()
     fail e
   }
 
-  pending.push(Turn { from: trip[trip.size - 1], to: outside })
+  @pending.push(Turn { from: trip[trip.size - 1], to: outside })
   if @pending.size >= min(@next_review, max_pending) {
     @number_pending()
     if @text.size >= @next_review { _ = @review() }
