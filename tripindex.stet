@@ -128,11 +128,20 @@ pub data NextTurns {
 pub data Turn { segment: Segment, count: Size }
 
 pub simd fn Passages.next_turns(self) -> NextTurns {
-  tested claim result.turns.sum(turn => turn.count) + result.ended == @count()
+  claim result.turns.sum(turn => turn.count) + result.ended == @count()
+  claim every turn in result.turns { turn.count > 0 }
+  claim every at in 1..result.turns.size {
+    (earlier, later) = (result.turns[at - 1], result.turns[at])
+    earlier.count > later.count
+      or (earlier.count == later.count and earlier.segment <= later.segment)
+  }
 
-  var turns = List<Turn>(), ended: Size = 0
-  straight_on = @index.records.each_turn(@visits, (segment, count) => {
-    if segment == outside { ended = count } else { turns.push(Turn { segment, count }) }
+  var turns = List<Turn>(), ended: Size = 0, straight_on = @visits.count
+  @index.records.each_turn(@visits, (segment, count) => {
+    invariant turns.sum(turn => turn.count) + ended + straight_on == @count()
+
+    straight_on -= count
+    if segment == outside { ended += count } else { turns.push(Turn { segment, count }) }
   })
 
   if straight_on > 0 {

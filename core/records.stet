@@ -59,7 +59,8 @@ pub inline fn Records.prefetch_exits(self, segment: Segment) {
 }
 
 // The `count` stretches that are on a segment and have numbers from `start` up to `end`.
-pub data Visits { segment: Segment, start: u32, end: u32, count: u32 }
+pub type Visits { pub readonly segment: Segment, start: u32, end: u32, pub readonly count: u32 }
+  claim @start <= @end
 
 pub inline fn Records.all_visits(self, segment: Segment) -> Visits {
   summary = @summaries[segment]
@@ -154,10 +155,10 @@ simd fn Records.drive_without_table(
   (stretch.size - 1, reached)
 }
 
-// Reports each segment, or `outside`, that some of the cars turned to, and how many did. Returns
-// how many went straight on.
-pub inline fn Records.each_turn(self, visits: Visits, report: fn(Segment, u32)) -> u32 {
-  if visits.count == 0 { return 0 }
+// Reports each segment, or `outside`, that some of the cars turned to, and how many did. The
+// rest went straight on.
+pub inline fn Records.each_turn(self, visits: Visits, report: fn(Segment, u32)) {
+  if visits.count == 0 { return }
 
   // Of a few cars, often none leave the street, which its table can tell without any runs.
   summary = @summaries[visits.segment]
@@ -173,7 +174,7 @@ pub inline fn Records.each_turn(self, visits: Visits, report: fn(Segment, u32)) 
     leaving -= table.drive(@bytes, cars, 1, 0).1
   }
 
-  visits.count - @each_exit(visits, leaving, report)
+  _ = @each_exit(visits, leaving, report)
 }
 
 // Reports the exits that the cars took, until `most` cars have been found. Returns how many were.
