@@ -6,6 +6,8 @@
 // each position, how many of the stretches before it reach at least that far. Those counts are
 // little-endian u16s, or u32s if the street needs them.
 
+part proofs/reaches
+
 import masks
 import ./runs { Offset }
 
@@ -33,7 +35,18 @@ inline fn Table.checkpoint_at(self, number: Int) -> Int {
 
 inline fn Table.end(self) -> Int { @checkpoint_at(@checkpoint_count()) }
 
+// The bytes hold this table of the reaches, and each of its checkpoints is right.
+pub spec fn Table.holds(self, bytes: [u8], reaches: [u8]) -> Bool {
+  reaches.size == @stretch_count
+    and appears_at(bytes, reaches, @at)
+    and @has_checkpoints(bytes, reaches, (@stretch_count + window_size) / spacing)
+}
+
 pub fn write(edit out: List<u8>, reaches: [u8], first: u32, street_size: u16) -> Table {
+  claim (old out).is_prefix_of(out) and result.first == first and result.street_size == street_size
+  claim if every reach in reaches { reach < street_size } { result.holds(out, reaches) }
+
+  spec is_inside = every reach in reaches { reach < street_size }
   table = Table {
     at: out.size,
     first,
@@ -46,18 +59,53 @@ pub fn write(edit out: List<u8>, reaches: [u8], first: u32, street_size: u16) ->
 
   var stopped = [u32(0); 256], through = [u32(0); 256]
   for number in 0..table.checkpoint_count() {
-    for reach in reaches.chunk_up_to(number, spacing) { stopped[reach] += 1 }
+    invariant (old out).is_prefix_of(out) and appears_at(out, reaches, table.at)
+    invariant out.size == table.note_at(number, 0)
+    invariant if is_inside { table.has_checkpoints(out, reaches, number) }
+    invariant every reach in 0..256 {
+      stopped[reach] == reaches[..min(number * spacing, reaches.size)].count(each => each == reach)
+    }
 
+    for at, reach in reaches.chunk_up_to(number, spacing) {
+      invariant every other in 0..256 {
+        stopped[other] == reaches[..number * spacing + at].count(each => each == other)
+      }
+
+      stopped[reach] += 1
+    }
+
+    spec counted = min((number + 1) * spacing, reaches.size)
     var total: u32 = 0
     for position in reverse 0..street_size {
+      invariant if is_inside { total == reaching_in(reaches, 0, counted, position) }
+      invariant if is_inside {
+        every later in position..street_size {
+          through[later] == reaching_in(reaches, 0, counted, later)
+        }
+      }
+
+      proof reaching_one_less(reaches[..counted], position)
       total += stopped[position]
       through[position] = total
     }
 
+    spec before = out
     if table.is_wide {
       out.put_le32s(through[..street_size], count => count)
     } else {
       out.put_le16s(through[..street_size], count => u16(count))
+    }
+
+    prove every position in 0..street_size {
+      table.noted(out, number, position) == through[position]
+    }
+
+    prove every earlier in 0..number {
+      every position in 0..street_size {
+        table.noted(out, earlier, position) == table.noted(before, earlier, position)
+      }
+    } by {
+      note_stays(table, before, out, number, earlier, position)
     }
   }
 
@@ -68,10 +116,39 @@ pub fn write(edit out: List<u8>, reaches: [u8], first: u32, street_size: u16) ->
 // be before the street's first.
 pub data Cars { start: u32, end: u32, count: u32, position: u8 }
 
+// How many of the cars the table says are left after some steps.
+pub spec fn Table.left(self, bytes: [u8], cars: Cars, steps: Int) -> Int {
+  opaque
+
+  if steps == 0 { return cars.count }
+  (low, high) = (max(cars.start - @first, 0), max(cars.end - @first, 0))
+  position = cars.position + steps
+  if high - low <= window_size { return reaching_in(bytes, @at + low, @at + high, position) }
+  @before(bytes, high, position) - if low == 0 { 0 } else { @before(bytes, low, position) }
+}
+
+// What `write` wrote says exactly how many of a range of stretches reach each position.
+pub proof fn table_is_exact(table: Table, bytes: [u8], reaches: [u8], cars: Cars, steps: Int) {
+  require table.holds(bytes, reaches), cars.start <= cars.end <= table.first + reaches.size
+  require steps > 0, cars.position + steps < table.street_size
+
+  spec own = reaches[max(cars.start - table.first, 0)..max(cars.end - table.first, 0)]
+  claim table.left(bytes, cars, steps) == own.count(reach => reach >= cars.position + steps)
+
+  (low, high) = (max(cars.start - table.first, 0), max(cars.end - table.first, 0))
+  before_is_exact(table, bytes, reaches, low, cars.position + steps)
+  before_is_exact(table, bytes, reaches, high, cars.position + steps)
+  prove bytes[table.at + low..table.at + high] == own
+  unfold table.left(bytes, cars, steps)
+}
+
 // Returns how many of the next `steps` the cars drive while `min_count` of them are left, and how
 // many are left there.
 pub simd fn Table.drive(self, bytes: [u8], cars: Cars, steps: u8, min_count: Int) -> (u8, u32) {
-  require steps > 0, @end() + padding <= bytes.size
+  require steps > 0, cars.position + steps < @street_size, @end() + padding <= bytes.size
+  claim result.0 <= steps and result.1 == @left(bytes, cars, result.0)
+  claim result.0 == 0 or result.1 >= min_count
+  claim result.0 == steps or (min_count > 0 and @left(bytes, cars, result.0 + 1) < min_count)
 
   low = max(cars.start, @first) - @first
   high = max(cars.end, @first) - @first
@@ -91,11 +168,25 @@ pub simd fn Table.drive(self, bytes: [u8], cars: Cars, steps: u8, min_count: Int
 
 // Counts only fall along a street. The last step is tried first, and then the rest are halved.
 inline fn search(cars: Cars, steps: u8, min_count: Int, reaching: fn(u8) -> Int) -> (u8, u32) {
-  at_last = reaching(cars.position + steps)
-  if at_last >= min_count { return (steps, u32(at_last)) }
+  require steps > 0
+  claim result.0 <= steps and cars.position + steps < 256
+  claim result.1 == if result.0 == 0 { cars.count } else { reaching(cars.position + result.0) }
+  claim result.0 == 0 or result.1 >= min_count
+  claim result.0 == steps or (min_count > 0 and reaching(cars.position + result.0 + 1) < min_count)
+
+  at_last = u32(reaching(cars.position + steps))
+  if at_last >= min_count { return (steps, at_last) }
 
   var driven: u8 = 0, left = Int(cars.count), candidates = steps
   while candidates > 1 {
+    invariant candidates >= 1 and driven + candidates <= steps
+    invariant driven == 0 or left >= min_count
+    invariant left == if driven == 0 { cars.count } else { reaching(cars.position + driven) }
+
+    // Too few are left just after the last candidate, or if it was tried, at that one.
+    invariant reaching(cars.position + driven + candidates) < min_count
+      or (candidates > 1 and reaching(cars.position + driven + candidates - 1) < min_count)
+
     half = candidates >> 1
     found = reaching(cars.position + driven + half)
     is_enough = found >= min_count
@@ -116,13 +207,18 @@ type Prefix {
   between: Window,
   sign: Int where -1 <= it <= 1,
 }
+  claim @mask == 0 or @mask == if @shift == 1 { 0xffff } else { 0xffff_ffff }
 
 inline fn Table.prefix(self, bytes: [u8], count: u32) -> Prefix {
+  claim every position in 1..min(@street_size, 256) {
+    result.can_read(position) and result.value(position) == @before(bytes, count, position)
+  }
+
   nearest = (Int(count) + window_size) / spacing
   counted = min(nearest * spacing, @stretch_count)
   shift = 1 + Int(@is_wide)
   Prefix {
-    checkpoint: bytes[@checkpoint_at(max(nearest, 1) - 1)..],
+    checkpoint: bytes[@checkpoint_at(max(nearest, 1) - 1)..][..(Int(@street_size) << shift) + 4],
     shift,
     mask: u32(((1 << (8 << shift)) - 1) * Int(nearest > 0)),
     between: Window(bytes, @at + min(count, counted), (count - counted).abs()),
@@ -131,8 +227,14 @@ inline fn Table.prefix(self, bytes: [u8], count: u32) -> Prefix {
 }
 
 inline fn Prefix.reaching(self, position: u8) -> Int {
+  claim @can_read(position) and result == @value(position)
+
   at = (Int(position) << @shift) & @mask
-  (@checkpoint.load_le32(at) & @mask) + @sign * @between.reaching(position)
+  prove at == if @mask == 0 { 0 } else if @shift == 1 { 2 * position } else { 4 * position }
+  word = @checkpoint.load_le32(at)
+  prove (word & @mask) == if @mask == 0 { 0 } else if @shift == 1 { word % 0x1_0000 } else { word }
+  prove word % 0x1_0000 == @checkpoint.load_le16(at)
+  (word & @mask) + @sign * @between.reaching(position)
 }
 
 type Block = [u8; block_size]
@@ -146,6 +248,9 @@ const ones_then_zeros: List<u8> =
 
 inline fn Window.new(bytes: [u8], start: Int, size: Int) -> Window {
   require 0 <= size <= window_size
+  claim every position in 1..256 {
+    result.count(position) == reaching_in(bytes, start, start + size, position)
+  }
 
   own = bytes[start..start + size + block_size]
   wanted = ones_then_zeros[window_size - size..2 * window_size - size]
@@ -160,21 +265,56 @@ inline fn Window.new(bytes: [u8], start: Int, size: Int) -> Window {
 }
 
 inline fn block(reaches: [u8], wanted: [u8], number: Int) -> Block {
+  proved require 0 <= number < window_blocks
+    and wanted.size == window_size
+    and reaches.size >= block_size
+  proved require every k in 0..window_size {
+    wanted[k] == if k + block_size < reaches.size { 0xff } else { 0 }
+  }
+
+  spec size = reaches.size - block_size
+  claim every position in 1..256 {
+    result.count(reach => reach >= position) == reaching_in(
+      reaches,
+      min(number * block_size, size),
+      min((number + 1) * block_size, size),
+      position,
+    )
+  }
+
   // A block that isn't wanted is read from the start, so that it costs no cache miss.
   first = number * block_size
   at = first * Int(first + block_size < reaches.size)
 
   var found = [u8(0); block_size]
   for k in 0..block_size { found[k] = reaches[at + k] & wanted[first + k] }
+  spec kept = min(max(size - first, 0), block_size)
+  prove every k in 0..block_size {
+    found[k] == if k < kept { reaches[first + k] } else { 0 }
+  }
+
+  prove found[..kept] == reaches[min(first, size)..min(first + block_size, size)]
+  prove every position in 1..256 {
+    found.count(reach => reach >= position) == found[..kept].count(reach => reach >= position)
+  } by {
+    count_join(found[..kept], found[kept..], reach => reach >= position)
+    count_range(found[kept..], reach => reach >= position)
+  }
+
   found
 }
 
 // `position` can't be 0.
 inline fn Window.reaching(self, position: u8) -> Int {
-  var count = 0
-  for number in 0..window_blocks {
-    count += masks.bitmask_x64(k => @blocks[number][k] >= position).count_ones()
-  }
+  claim result == @count(position)
 
+  var count = 0
+  for number in 0..window_blocks { count += reaching_in_block(@blocks[number], position) }
   count
+}
+
+inline fn reaching_in_block(block: Block, position: u8) -> Int {
+  claim result == block.count(reach => reach >= position)
+
+  masks.bitmask_x64(k => block[k] >= position).count_ones()
 }
