@@ -84,14 +84,27 @@ pub type Index { network: Network, records: Records }
 // The memory that the index's data takes, including its copy of the roads.
 pub fn Index.size_in_bytes(self) -> Int { @network.size_in_bytes() + @records.size_in_bytes() }
 
+// The count that `follow` gives for a route.
+pub spec fn Index.count_of(self, route: [Segment]) -> Int {
+  if route.size == 0 {
+    0
+  } else {
+    following.count_between(@network.ahead, @records, route, 0, route.size)
+  }
+}
+
 // Finds the passages along a route. A route that can be driven but never was has none.
 pub simd fn Index.follow(self, route: [Segment]) -> Passages fails RouteError {
   from self
   claim succeeds == is_drivable(@network.links, route)
   claim if fails fault { is_first_fault(@network.links, route, fault) }
+  claim if succeeds { result.count() == @count_of(route) }
 
   turns = find_turns(@network, @records, route)
-  Passages { index: self, visits: following.follow(@records, route, turns) }
+  Passages {
+    index: self,
+    visits: following.follow(proof_only(@network.ahead), @records, route, turns),
+  }
 }
 
 // A part of a route, `route[start..end]`, with the `count` of its passages. If `is_thin`, it's a

@@ -67,6 +67,11 @@ pub inline fn Records.all_visits(self, segment: Segment) -> Visits {
   Visits { segment, start: 0, end: summary.entered, count: summary.visit_count }
 }
 
+pub spec fn Records.visits_to(self, segment: Segment) -> Visits {
+  summary = @summaries.get(segment) else Summary {}
+  Visits { segment, start: 0, end: summary.entered, count: summary.visit_count }
+}
+
 // A turn from a record, whose runs are the `size` bytes from `start`.
 pub type Exit { start: Offset, size: Offset, base: u32, arrival: u32, shape: Shape }
 
@@ -102,11 +107,70 @@ pub inline fn Records.turn(self, visits: Visits, exit: Exit, next: Segment) -> V
   }
 }
 
+// What `find_exit` and `turn` return. They're given names for recursive specs, which need a value
+// even where the code would panic.
+pub spec fn Records.exit_to(self, segment: Segment, next: Segment) -> Exit {
+  opaque
+
+  if @find_exit(segment, next) returns exit { return exit }
+  Exit.untaken()
+}
+
+pub spec fn Records.after_turn(self, visits: Visits, exit: Exit, next: Segment) -> Visits {
+  opaque
+
+  if @turn(visits, exit, next) returns turned { return turned }
+  visits
+}
+
 // Returns how many cars took an exit before the visits' start, and how many before their end.
 inline fn Records.ranks(self, exit: Exit, visits: Visits) -> (Int, Int) {
   low = max(visits.start, exit.base) - exit.base
   high = max(visits.end, exit.base) - exit.base
   runs.ranks(@bytes[exit.start..], exit.size, exit.shape, low, high)
+}
+
+// How many of the cars are left after some steps along `stretch`, which starts at their segment.
+pub spec fn Records.left(self, visits: Visits, stretch: [Segment], steps: Int) -> Int {
+  opaque
+
+  require 0 <= steps < stretch.size
+
+  summary = @summaries.get(visits.segment) else return visits.count
+  table = @tables.get(summary.table) else return @left_without_table(visits, stretch, steps).count
+  table.left(@bytes, visits.cars(summary), steps)
+}
+
+spec fn Records.left_without_table(self, visits: Visits, stretch: [Segment], steps: Int) -> Visits {
+  require 0 <= steps < stretch.size
+  decreases steps
+
+  if steps == 0 { return visits }
+  before = @left_without_table(visits, stretch, steps - 1)
+  if @go_straight(before, stretch[steps]) returns after { return after }
+  before
+}
+
+// The segments that come later make no difference.
+pub proof fn Records.left_ignores_the_rest(
+  self,
+  visits: Visits,
+  stretch: [Segment],
+  other: [Segment],
+  steps: Int,
+) {
+  require 0 <= steps < min(stretch.size, other.size),
+    every at in 0..=steps { stretch[at] == other[at] }
+  claim @left(visits, stretch, steps) == @left(visits, other, steps)
+  claim @left(visits, stretch, 0) == visits.count
+
+  prove every at in 0..=steps {
+    @left_without_table(visits, stretch, at) == @left_without_table(visits, other, at)
+  }
+}
+
+inline fn Visits.cars(self, summary: Summary) -> reaches.Cars {
+  reaches.Cars { start: @start, end: @end, count: @count, position: summary.position }
 }
 
 // Follows cars straight along `stretch`, which starts at their segment, for as long as `min_count`
@@ -118,20 +182,15 @@ pub inline fn Records.drive(
   min_count: Int,
 ) -> (Size, Visits) {
   require stretch.size > 0
-  claim result.0 < stretch.size
+  claim result.0 < stretch.size and result.1.count == @left(visits, stretch, result.0)
   claim if visits.count >= min_count { result.1.count >= min_count }
+  claim result.0 == stretch.size - 1
+    or (min_count > 0 and @left(visits, stretch, result.0 + 1) < min_count)
 
   if stretch.size == 1 { return (0, visits) }
   summary = @summaries[visits.segment]
   table = @tables.get(summary.table) else return @drive_without_table(visits, stretch, min_count)
-  cars = reaches.Cars {
-    start: visits.start,
-    end: visits.end,
-    count: visits.count,
-    position: summary.position,
-  }
-
-  (steps, count) = table.drive(@bytes, cars, u8(stretch.size - 1), min_count)
+  (steps, count) = table.drive(@bytes, visits.cars(summary), u8(stretch.size - 1), min_count)
   (steps, Visits { ..visits, segment: stretch[steps], count })
 }
 
@@ -142,17 +201,27 @@ simd fn Records.drive_without_table(
   min_count: Int,
 ) -> (Size, Visits) {
   require stretch.size > 0
-  claim result.0 < stretch.size
+  claim result.0 < stretch.size and result.1 == @left_without_table(visits, stretch, result.0)
   claim if visits.count >= min_count { result.1.count >= min_count }
+  claim result.0 == stretch.size - 1
+    or @left_without_table(visits, stretch, result.0 + 1).count < min_count
 
   var reached = visits
   for at in 1..stretch.size {
-    count = reached.count - @each_exit(reached, reached.count, (_, _) => {})
-    if count < min_count { return (at - 1, reached) }
-    reached = Visits { ..visits, segment: stretch[at], count }
+    invariant reached == @left_without_table(visits, stretch, at - 1)
+
+    further = @go_straight(reached, stretch[at])
+    if further.count < min_count { return (at - 1, reached) }
+    reached = further
   }
 
   (stretch.size - 1, reached)
+}
+
+// Returns the visits to `next`, which is straight ahead, by the cars that took no exit.
+inline fn Records.go_straight(self, visits: Visits, next: Segment) -> Visits {
+  count = visits.count - @each_exit(visits, visits.count, (_, _) => {})
+  Visits { ..visits, segment: next, count }
 }
 
 // Reports each segment, or `outside`, that some of the cars turned to, and how many did. The
@@ -164,14 +233,7 @@ pub inline fn Records.each_turn(self, visits: Visits, report: fn(Segment, u32)) 
   summary = @summaries[visits.segment]
   var leaving = visits.count
   if @tables.get(summary.table) is some(table) and Int(summary.position) + 1 < table.street_size {
-    cars = reaches.Cars {
-      start: visits.start,
-      end: visits.end,
-      count: visits.count,
-      position: summary.position,
-    }
-
-    leaving -= table.drive(@bytes, cars, 1, 0).1
+    leaving -= table.drive(@bytes, visits.cars(summary), 1, 0).1
   }
 
   _ = @each_exit(visits, leaving, report)

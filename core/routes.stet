@@ -41,6 +41,31 @@ pub spec fn turns_before(ahead: [Segment], route: [Segment], end: Size) -> List<
   if is_straight(ahead, route[end - 2], route[end - 1]) { earlier } else { earlier + [end - 1] }
 }
 
+// Each step of the route from position `start` to just before `end` goes straight on.
+pub spec fn goes_straight(ahead: [Segment], route: [Segment], start: Int, end: Int) -> Bool {
+  0 <= start < end <= route.size
+    and every at in start + 1..end { is_straight(ahead, route[at - 1], route[at]) }
+}
+
+// A route goes straight on between one of its turns and the next.
+pub proof fn turns_have_no_gaps(ahead: [Segment], route: [Segment], end: Size) {
+  require 1 <= end <= route.size
+  decreases end
+
+  spec turns = turns_before(ahead, route, end)
+  claim every at in turns { not is_straight(ahead, route[at - 1], route[at]) }
+  claim every k in 0..=turns.size {
+    goes_straight(
+      ahead,
+      route,
+      if k == 0 { 0 } else { turns[k - 1] },
+      if k == turns.size { end } else { turns[k] },
+    )
+  }
+
+  if end > 1 { turns_have_no_gaps(ahead, route, end - 1) }
+}
+
 spec fn items_before<T: Exact>(
   ahead: [Segment],
   route: [Segment],
