@@ -111,6 +111,16 @@ pub simd fn Index.follow(self, route: [Segment]) -> Passages fails RouteError {
 // single segment that has too few.
 pub type Piece = division.Piece
 
+// The piece has the count that `follow` gives for it. Unless it's thin or the last, `follow` gives
+// too few for it with the route's next segment.
+pub spec fn Index.is_longest(self, route: [Segment], piece: Piece, min_passages: Int) -> Bool {
+  piece.start < piece.end <= route.size
+    and piece.count == @count_of(route[piece.start..piece.end])
+    and (piece.is_thin
+      or piece.end == route.size
+      or @count_of(route[piece.start..piece.end + 1]) < min_passages)
+}
+
 // Divides a route into the fewest pieces that each have at least `min_passages`. A segment that has
 // fewer even by itself becomes a thin piece. Among equal divisions, earlier pieces are the longest.
 pub simd fn Index.divide(self, route: [Segment], min_passages: Int) -> List<Piece>
@@ -119,10 +129,21 @@ pub simd fn Index.divide(self, route: [Segment], min_passages: Int) -> List<Piec
   claim if fails fault { is_first_fault(@network.links, route, fault) }
   claim if succeeds { covers(result, route.size) }
   claim if succeeds {
-    every piece in result { is_enough_or_flagged(piece, min_passages) }
+    every piece in result {
+      is_enough_or_flagged(piece, min_passages) and @is_longest(route, piece, min_passages)
+    }
   }
 
-  division.divide(@records, route, find_turns(@network, @records, route), min_passages)
+  turns = find_turns(@network, @records, route)
+  pieces = division.divide(proof_only(@network.ahead), @records, route, turns, min_passages)
+  prove every piece in pieces { @is_longest(route, piece, min_passages) } by {
+    following.count_of_part(@network.ahead, @records, route, piece.start, piece.end)
+    if piece.end < route.size {
+      following.count_of_part(@network.ahead, @records, route, piece.start, piece.end + 1)
+    }
+  }
+
+  pieces
 }
 
 // The passages along one route. It borrows the index, and takes no other memory.

@@ -88,6 +88,30 @@ pub proof fn stays_joined(
   claim joined(ahead, records, route, start, end) == joined(ahead, records, route, start, at + 1)
 }
 
+// A part of a route has the same count as it would by itself.
+pub proof fn count_of_part(
+  ahead: [Segment],
+  records: Records,
+  route: [Segment],
+  start: Int,
+  end: Int,
+) {
+  require 0 <= start < end <= route.size
+  claim count_between(ahead, records, route, start, end)
+    == count_between(ahead, records, route[start..end], 0, end - start)
+
+  part = route[start..end]
+  prove every size in 1..=part.size {
+    joined(ahead, records, route, start, start + size).visits
+        == joined(ahead, records, part, 0, size).visits
+      and joined(ahead, records, route, start, start + size).at
+        == start + joined(ahead, records, part, 0, size).at
+  }
+
+  at = joined(ahead, records, part, 0, part.size).at
+  prove part[at..part.size] == route[start + at..end]
+}
+
 // Checks a route, and finds its turns. Each turn has to wait for the range that the one before it
 // gives, so its summary, its exit and its runs are fetched here, a stage at a time for all turns.
 pub inline fn find_turns(network: Network, records: Records, route: [Segment]) -> List<RouteTurn>
