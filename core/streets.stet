@@ -18,10 +18,28 @@ pub type Streets {
   // Street n has the places from `bounds[n]` up to `bounds[n + 1]`.
   pub readonly bounds: List<u32>,
 }
+  // Streets are seldom made, so this is checked each time and not proved.
+  where segments.size == ahead.size and places.size == ahead.size and every at in 0..ahead.size {
+    segments[at] < ahead.size
+      and places[segments[at]] == at
+      and places[at] < ahead.size
+      and segments[places[at]] == at
+      and (ahead[at] == outside or (ahead[at] < ahead.size and places[ahead[at]] == places[at] + 1))
+  }
+
+// Streets that are still being laid.
+type Draft {
+  ahead: List<Segment>,
+  segments: List<Segment> = [],
+  places: List<u32>,
+  bounds: List<u32> = [0],
+}
 
 // Joins two segments if the turn between them is the commonest way out of one and into the other.
 // `counts` says how often each turn was taken.
 pub fn Streets.new(segment_count: Size, turns: [Turn], counts: [u32]) -> Streets {
+  claim result.ahead.size == segment_count
+
   // Each is a count and then a segment, so that ties don't depend on the order of the turns.
   var best_exits = List.filled(segment_count, u64(0))
   var best_entries = List.filled(segment_count, u64(0))
@@ -41,27 +59,26 @@ pub fn Streets.new(segment_count: Size, turns: [Turn], counts: [u32]) -> Streets
     }
   }
 
-  var streets = Streets {
-    ahead,
-    segments: [],
-    places: List.filled(segment_count, outside),
-    bounds: [0],
-  }
-
+  var draft = Draft { ahead, places: List.filled(segment_count, outside) }
   for segment in 0..segment_count {
-    if is_first[segment] { streets.lay(u32(segment)) }
+    if is_first[segment] { draft.lay(u32(segment)) }
   }
 
   // What's left is in rings.
   for segment in 0..segment_count {
-    if streets.places[segment] == outside { streets.lay(u32(segment)) }
+    if draft.places[segment] == outside { draft.lay(u32(segment)) }
   }
 
-  streets
+  Streets {
+    ahead: draft.ahead,
+    segments: draft.segments,
+    places: draft.places,
+    bounds: draft.bounds,
+  }
 }
 
 // Gives places to a chain of segments, and breaks it where it gets too long or meets itself.
-fn Streets.lay(edit self, first: Segment) {
+fn Draft.lay(edit self, first: Segment) {
   var segment = first, size = 0
   loop {
     @places[segment] = u32(@segments.size)
