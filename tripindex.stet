@@ -38,14 +38,16 @@ Full is Shown {
 
 // Collects the trips for an index.
 pub type Builder { trips: Trips, room: Int }
-  claim @room <= capacity - @trips.network.links.size
+  // Each trip takes one place more than its segments do, and the log begins with one more.
+  claim 0 <= @room <= capacity - @trips.network.links.size - (@trips.driven.size - 1)
+  claim @trips.network.links.size + @trips.turn_count() <= capacity
 
 // Panics if there are more roads than the `capacity`, since a Segment couldn't name them all.
 pub fn Builder.new(take roads: List<Road>) -> Builder {
   require roads.size <= capacity
   claim connect_alike(old roads, result.trips.network.links)
     and result.room == capacity - (old roads).size
-  claim result.trips.text.size == 0
+  claim result.trips.driven == [outside]
 
   room = capacity - roads.size
   Builder { trips: Trips(roads), room }
@@ -59,7 +61,9 @@ pub fn Builder.add(edit self, trip: [Segment]) fails RouteError | Full {
   claim if fails Full {} { is_drivable(links, trip) }
   claim if fails { identical(self, old self) }
   claim if succeeds {
-    @room == old @room - trip.size - 1 and @trips.network.links == links
+    @trips.driven == (old @trips).driven + trip + [outside]
+      and @room == old @room - trip.size - 1
+      and @trips.network.links == links
   }
 
   if trip.size >= @room {

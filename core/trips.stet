@@ -1,10 +1,14 @@
 // Keeps trips as the turns that they took, leaving out each step straight along a street.
 
+part proofs/trips
+
 import parallel
-import ./network { Road, RouteError, Segment, connect_alike, links_of, is_drivable, outside }
-import ./routes { Network }
+import ./network {
+  Road, RouteError, Segment, connect_alike, links_of, is_drivable, is_first_fault, outside,
+}
+import ./routes { Network, is_straight, turns_before }
 import ./streets { Streets }
-import ./turns { Turn, Turns, unseen }
+import ./turns { Turn, Turns, may_name, names, unseen }
 
 // How many turns of the text one thread takes at a time.
 pub const page_size = 1 << 16
@@ -24,10 +28,40 @@ pub type Trips {
   // them.
   pending: List<Turn> = [],
   next_review: Int,
+  // The segments of every trip that was accepted, with `outside` before and after each trip.
+  pub readonly driven: ProofOnly<List<Segment>> = proof_only([outside]),
+}
+  claim @network.ahead == @streets.ahead
+  claim is_log(@streets.ahead.size, @driven) and @driven[@driven.size - 1] == outside
+  claim every number in @text { number < @turns.all.size }
+  claim named(@turns.all, @text) + @pending == turns_of(@streets.ahead, @driven)
+
+spec fn is_log(segment_count: Int, driven: [Segment]) -> Bool {
+  driven.size > 0
+    and driven[0] == outside
+    and every segment in driven { segment == outside or segment < segment_count }
 }
 
+spec fn is_stored(ahead: [Segment], step: Turn) -> Bool {
+  step.from == outside or step.to == outside or not is_straight(ahead, step.from, step.to)
+}
+
+// Every step of some trips, except those that go straight on.
+spec fn turns_of(ahead: [Segment], driven: [Segment]) -> List<Turn> {
+  decreases driven.size
+  claim result.size <= max(driven.size - 1, 0)
+
+  if driven.size < 2 { return [] }
+  earlier = turns_of(ahead, driven[..driven.size - 1])
+  step = Turn { from: driven[driven.size - 2], to: driven[driven.size - 1] }
+  if is_stored(ahead, step) { earlier + [step] } else { earlier }
+}
+
+// How many turns are stored, which the rest of the build numbers in 32 bits.
+pub spec fn Trips.turn_count(self) -> Int { @text.size + @pending.size }
+
 pub fn Trips.new(roads: [Road]) -> Trips {
-  claim connect_alike(roads, result.network.links) and result.text.size == 0
+  claim connect_alike(roads, result.network.links) and result.driven == [outside]
 
   turns = Turns(roads.size)
   streets = Streets(roads.size, [], [])
@@ -37,6 +71,14 @@ pub fn Trips.new(roads: [Road]) -> Trips {
 
 // Adds a trip, or refuses it and changes nothing.
 pub simd fn Trips.add(edit self, trip: [Segment]) fails RouteError {
+  spec links = (old @network).links
+  claim succeeds == is_drivable(links, trip) and @network.links == links
+  claim if fails fault {
+    is_first_fault(links, trip, fault) and identical(self, old self)
+  }
+
+  claim if succeeds { @driven == old @driven + trip + [outside] }
+
   if trip.is_empty() { fail :empty }
 
   @pending.push(Turn { from: outside, to: trip[0] })
@@ -46,6 +88,9 @@ pub simd fn Trips.add(edit self, trip: [Segment]) fails RouteError {
   }
 
   @pending.push(Turn { from: trip[trip.size - 1], to: outside })
+  proof turns_of_next_trip(@streets.ahead, @driven, trip, trip.size)
+  prove (@driven + trip + [outside])[..@driven.size + trip.size] == @driven + trip[..trip.size]
+  @driven = proof_only(@driven + trip + [outside])
   if @pending.size >= min(@next_review, max_pending) {
     @number_pending()
     if @text.size >= @next_review { _ = @review() }
@@ -53,6 +98,8 @@ pub simd fn Trips.add(edit self, trip: [Segment]) fails RouteError {
 }
 
 fn Trips.number_pending(edit self) {
+  claim @pending.size == 0 and @driven == old @driven and identical(@network, old @network)
+
   first = @text.size
   @text.grow_by(@pending.size, 0)
   edit numbers = @text[first..]
@@ -61,15 +108,23 @@ fn Trips.number_pending(edit self) {
   })
 
   for at in 0..numbers.size {
+    invariant (old @turns).all.is_prefix_of(@turns.all)
+    invariant every k in 0..at { names(@turns.all, numbers[k], @pending[k]) }
+    invariant every k in at..numbers.size { may_name(@turns.all, numbers[k], @pending[k]) }
+
     if numbers[at] == unseen { numbers[at] = @turns.number(@pending[at]) }
   }
 
+  prove @text[..first] == old @text
+  prove named(@turns.all, @text) == named((old @turns).all, old @text) + @pending
   @pending.clear()
 }
 
 // Chooses the streets that suit all of the trips so far, and rewrites the text for them. Returns
 // how often each turn was taken, including those that go straight on.
 pub fn Trips.review(edit self) -> List<u32> {
+  claim @pending.size == 0 and @driven == old @driven and @network.links == (old @network).links
+
   @number_pending()
   counts = @count_turns()
   streets = Streets(@streets.ahead.size, @turns.all, counts)
@@ -136,14 +191,11 @@ type Rewrite {
 }
 
 fn Trips.rewritten(self, streets: Streets) -> List<u32> {
-  var breaks = List<u32>(), breaks_before = List.filled(streets.ahead.size, u32(0))
-  for segment in @streets.segments {
-    breaks_before[segment] = u32(breaks.size)
-    next = @streets.ahead[segment]
-    if next != outside and next != streets.ahead[segment] {
-      breaks.push(@turns.find(Turn { from: segment, to: next }))
-    }
-  }
+  proved require @pending.size == 0 and streets.ahead.size == @streets.ahead.size
+  claim every number in result { number < @turns.all.size }
+  claim named(@turns.all, result) == turns_of(streets.ahead, @driven)
+
+  (breaks, breaks_before) = @breaks(streets)
 
   // No breaks come between one trip's end and the next one's start, as both say 0.
   rewrites = @turns.all.map(turn => Rewrite {
@@ -152,37 +204,118 @@ fn Trips.rewritten(self, streets: Streets) -> List<u32> {
     is_kept: not streets.is_straight(turn),
   })
 
-  sizes = parallel.filled_by(@page_count(), page => {
-    var size = 0
-    rewrite_page(@text, page, rewrites, breaks, _ => { size += 1 })
-    size
-  })
-
-  var bounds: List<Int> = [0]
-  for page, size in sizes { bounds.push(bounds[page] + size) }
-  var text = List.filled(bounds[sizes.size], u32(0))
-  parallel.parts(edit text, bounds, (page, edit part) => {
-    var at = 0
-    rewrite_page(@text, page, rewrites, breaks, number => {
-      part[at] = number
-      at += 1
-    })
-  })
-
-  text
+  proof rewriting_keeps_trips(
+    @turns.all, @streets.ahead, streets.ahead, breaks, breaks_before, rewrites, @text, @driven,
+  )
+  rewrite_text(@text, rewrites, breaks)
 }
 
-inline fn rewrite_page(text: [u32], page: Int, rewrites: [Rewrite], breaks: [u32], emit: fn(u32)) {
-  var passed: u32 = if page == 0 {
-    0
-  } else {
-    rewrites[text[page * page_size - 1]].breaks_before_to
+// Returns the number of each break, and for each segment, how many breaks come before it.
+fn Trips.breaks(self, streets: Streets) -> (List<u32>, List<u32>) {
+  proved require streets.ahead.size == @streets.ahead.size
+  claim lists_breaks(@turns.all, @streets.ahead, streets.ahead, result.0, result.1)
+
+  var breaks = List<u32>(), breaks_before = List.filled(streets.ahead.size, u32(0))
+  for place, segment in @streets.segments {
+    invariant every done in 0..streets.ahead.size {
+      if @streets.places[done] < place {
+        next = @streets.ahead[done]
+        after = breaks_before[done] + Int(next != outside and next != streets.ahead[done])
+        breaks_before[done] <= breaks.size
+          and is_listed(@turns.all, @streets.ahead, streets.ahead, breaks, breaks_before, done)
+          and (next == outside
+            or after
+              == if @streets.places[next] < place { breaks_before[next] } else { breaks.size })
+      }
+    }
+
+    breaks_before[segment] = u32(breaks.size)
+    next = @streets.ahead[segment]
+    if next != outside and next != streets.ahead[segment] {
+      number = @turns.find(Turn { from: segment, to: next })
+      if number == unseen { panic("streets are made of turns that were taken") }
+      breaks.push(number)
+    }
   }
 
+  (breaks, breaks_before)
+}
+
+fn rewrite_text(text: [u32], rewrites: [Rewrite], breaks: [u32]) -> List<u32> {
+  claim result == replaced(text, rewrites, breaks, 0, text.size)
+
+  sizes =
+    parallel.filled_by(text.size.ceil_div(page_size), page => rewritten_size(text, page, rewrites))
+  var bounds: List<Int> = [0]
+  for page, size in sizes { bounds.push(bounds[page] + size) }
+  var new_text = List.filled(bounds[sizes.size], u32(0))
+  parallel.parts(edit new_text, bounds, (page, edit part) => {
+    invariant new_text[..bounds[page]]
+      == replaced(text, rewrites, breaks, 0, min(page * page_size, text.size))
+
+    rewrite_page(text, page, rewrites, breaks, edit part)
+    proof replaced_join(
+      text,
+      rewrites,
+      breaks,
+      page * page_size,
+      min((page + 1) * page_size, text.size),
+    )
+  })
+
+  new_text
+}
+
+// How many breaks the car had passed when it took the last turn before a page.
+inline fn passed_before(text: [u32], page: Size, rewrites: [Rewrite]) -> u32 {
+  if page == 0 { 0 } else { rewrites[text[page * page_size - 1]].breaks_before_to }
+}
+
+inline fn rewritten_size(text: [u32], page: Size, rewrites: [Rewrite]) -> Size {
+  var passed = passed_before(text, page, rewrites), size: Size = 0
   for number in text.chunk_up_to(page, page_size) {
     rewrite = rewrites[number]
-    for at in passed..rewrite.breaks_before_from { emit(breaks[at]) }
-    if rewrite.is_kept { emit(number) }
+    size += rewrite.breaks_before_from - passed + Int(rewrite.is_kept)
     passed = rewrite.breaks_before_to
   }
+
+  size
+}
+
+inline fn rewrite_page(
+  text: [u32],
+  page: Size,
+  rewrites: [Rewrite],
+  breaks: [u32],
+  edit out: [u32],
+) {
+  spec start = page * page_size
+  proved require start <= text.size
+  claim out == replaced(text, rewrites, breaks, start, min(start + page_size, text.size))
+
+  var passed = passed_before(text, page, rewrites), size: Size = 0
+  for offset, number in text.chunk_up_to(page, page_size) {
+    invariant passed == rewrite_at(text, rewrites, start + offset - 1).breaks_before_to
+    invariant size <= out.size
+      and out[..size] == replaced(text, rewrites, breaks, start, start + offset)
+
+    rewrite = rewrites[number]
+    spec before = out[..size]
+    for at in passed..rewrite.breaks_before_from {
+      invariant size <= out.size and (at == passed or at <= breaks.size)
+      invariant out[..size] == before + if at == passed { [] } else { breaks[passed..at] }
+
+      out[size] = breaks[at]
+      size += 1
+    }
+
+    if rewrite.is_kept {
+      out[size] = number
+      size += 1
+    }
+
+    passed = rewrite.breaks_before_to
+  }
+
+  if size != out.size { panic("a page was measured wrongly") }
 }
