@@ -57,6 +57,34 @@ spec fn turns_of(ahead: [Segment], driven: [Segment]) -> List<Turn> {
   if is_stored(ahead, step) { earlier + [step] } else { earlier }
 }
 
+// Drives the turns in order, and straight on from each one to the next.
+spec fn read_back(streets: Streets, turns: [Turn]) -> List<Segment> {
+  decreases turns.size
+  claim result.size > 0
+
+  turn = turns.last() else return [outside]
+  drive_on(streets, read_back(streets, turns[..turns.size - 1]), turn.from) + [turn.to]
+}
+
+// Adds the segments along a street from the last one that was driven, as far as `to`.
+spec fn drive_on(streets: Streets, driven: [Segment], to: Segment) -> List<Segment> {
+  last = driven.last() else return driven
+  start = streets.places.get(last) else return driven
+  end = streets.places.get(to) else return driven
+  if start <= end < streets.segments.size {
+    driven + streets.segments[start + 1..end + 1]
+  } else {
+    driven
+  }
+}
+
+// Nothing is lost by leaving out the steps that go straight on.
+pub proof fn Trips.reads_back(self) {
+  claim read_back(@streets, named(@turns.all, @text) + @pending) == @driven
+
+  log_reads_back(@streets, @driven)
+}
+
 // How many turns are stored, which the rest of the build numbers in 32 bits.
 pub spec fn Trips.turn_count(self) -> Int { @text.size + @pending.size }
 

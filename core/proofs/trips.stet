@@ -2,7 +2,7 @@
 
 part of trips
 
-// The turn that `names` would give for each number.
+// The turns that some numbers stand for.
 spec fn named(all: [Turn], numbers: [u32]) -> List<Turn> {
   numbers.map(number => all.get(number) else Turn { from: outside, to: outside })
 }
@@ -169,5 +169,32 @@ proof fn rewriting_keeps_trips(
     prove replaced(text, rewrites, breaks, 0, count) + breaks[start..end]
       == so_far + breaks[middle..end]
     named_join(all, so_far, breaks[middle..end])
+  }
+}
+
+proof fn log_reads_back(streets: Streets, driven: [Segment]) {
+  require streets.ahead.size <= outside, is_log(streets.ahead.size, driven)
+  decreases driven.size
+
+  spec found = read_back(streets, turns_of(streets.ahead, driven))
+  spec (turned, last) = (found[found.size - 1], driven[driven.size - 1])
+  claim turned == last
+    or (turned < streets.ahead.size
+      and last < streets.ahead.size
+      and streets.places[turned] < streets.places[last])
+  claim drive_on(streets, found, last) == driven
+
+  if driven.size == 1 { return }
+  earlier = driven[..driven.size - 1]
+  log_reads_back(streets, earlier)
+  step = Turn { from: driven[driven.size - 2], to: last }
+  if is_stored(streets.ahead, step) {
+    turns = turns_of(streets.ahead, driven)
+    prove turns[..turns.size - 1] == turns_of(streets.ahead, earlier)
+    prove found == driven
+  } else {
+    prove streets.places[last] == streets.places[step.from] + 1
+      and streets.segments[streets.places[last]] == last
+    prove drive_on(streets, found, last) == drive_on(streets, found, step.from) + [last]
   }
 }
