@@ -174,7 +174,7 @@ inline fn search(cars: Cars, steps: u8, min_count: Int, reaching: fn(u8) -> Int)
   claim result.0 == 0 or result.1 >= min_count
   claim result.0 == steps or (min_count > 0 and reaching(cars.position + result.0 + 1) < min_count)
 
-  at_last = u32(reaching(cars.position + steps))
+  at_last = u32.of(reaching(cars.position + steps)) else panic("a checkpoint is wrong")
   if at_last >= min_count { return (steps, at_last) }
 
   var driven: u8 = 0, left = Int(cars.count), candidates = steps
