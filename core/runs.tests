@@ -66,6 +66,12 @@ test "long runs that start late are read back" {
   expect ranks_of(runs, 0, 3_000_000_001, 4_000_000_000) == (2_000_000_001, 3_000_000_000)
 }
 
+test "a narrow set is all below a limit that only a wide one could reach" {
+  runs = [Run { start: 2, length: 3 }, Run { start: 9, length: 1 }]
+  limit = each(0x1_0000, 0x1_0003, 0xffff_ffff)
+  expect ranks_of(runs, 0, limit, limit) == (4, 4)
+}
+
 test "a set is right on both sides of becoming wide" {
   end = each(0xfffe, 0xffff, 0x1_0000, 0x1_0001)
   runs = [Run { start: 0, length: 3 }, Run { start: u32(end - 2), length: 2 }]
