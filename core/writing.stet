@@ -118,12 +118,16 @@ inline fn write_record(edit out: List<u8>, layout: Layout, place: u32, taken: Ta
 
 // Stores a record's size so far as the start of an exit's runs.
 inline fn store_size(edit record: [u8], number: u32) {
+  claim Record { bytes: record, start: 0 }.runs_start(number) == record.size
+
   size = record.size
   record[exit_at(number) - 5] = u8.wrap(size)
   record.store_le32(exit_at(number) - 4, u32(size >> 8))
 }
 
 fn Summary.starting_at(self, start: Offset) -> Summary {
+  claim result.start() == start
+
   Summary { ..self, start_high: u8(start >> 32), start_low: u32.wrap(start) }
 }
 
