@@ -8,3 +8,5 @@ test "a trip that doesn't fit is refused, and a shorter one is still accepted" {
   index = builder.finish()
   expect index.follow([0]).count() == 4
 }
+
+expect "{Full {}}" == "an index holds at most 4294967295 roads, trips and trip segments"

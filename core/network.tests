@@ -20,6 +20,11 @@ test "a refusal names the first segment at fault" {
   expect check_route(links, [0, 1, 2, 9]) fails :disconnected(2)
 }
 
+expect "{RouteError.empty}" == "there are no segments"
+
+expect "{RouteError.disconnected(1)}"
+  == "the segment at position 1 doesn't start where the one before it ends"
+
 expect "{RouteError.unknown_segment(2)}" == "the segment at position 2 isn't in the network"
 
 test "a junction's number can be any Int" {

@@ -10,11 +10,18 @@ fn prepared(road_count: Size, added: [List<Segment>]) -> (Layout, List<u32>) {
   (Layout(trips.streets, trips.turns.all, counts), trips.text)
 }
 
-fn sort_by_district(layout: Layout, text: [u32], min_stretches: Int) -> List<u32> {
+// With a larger `symbol_bits`, a key holds fewer turns, as it would beside an enormous junction.
+fn sort_by_district(
+  layout: Layout,
+  text: [u32],
+  min_stretches: Int,
+  symbol_bits: Int? = none,
+) -> List<u32> {
   districts = layout.districts(min_stretches)
   var turns = text.list()
-  sorter = Sorter(layout, districts, edit turns)
+  var sorter = Sorter(layout, districts, edit turns)
   expect (copy sorter).into_turns(layout) == text
+  if symbol_bits is some(bits) { sorter.symbol_bits = bits }
   List.filled_by(districts.size, home => sorter.sort(layout, home, districts[home])).flatten()
 }
 
@@ -60,6 +67,30 @@ test "both sorts order stretches by their whole history" (seed: u32) {
   (layout, text) = prepared(road_count, added)
   expect_in_order(layout, text, sort_by_district(layout, text, rng.between(1, 100)))
   expect_in_order(layout, text, transform.sort_stretches(layout, text))
+
+  // These leave a key room for three turns, two and one.
+  for symbol_bits in [15, 21, 31] {
+    expect_in_order(layout, text, sort_by_district(layout, text, 100, symbol_bits))
+  }
+}
+
+test "a key that has no room for a turn is left to the other sort" {
+  (layout, text) = prepared(2, [[0, 1, 1]])
+  expect sort_by_district(layout, text, 1, 32) fails Unsuited {}
+}
+
+// Four turns of 12 bits and an index of 16 would leave no bit to say that a history goes on.
+test "a district with many stretches leaves a key room for fewer turns" {
+  var rng = random.new(4)
+  through_hub = List.filled_by(7000, _ => {
+    [u32(1 + rng.below(4000)), 0, u32(1 + rng.below(2)), 0, u32(1 + rng.below(2)), 0].list()
+  })
+
+  (layout, text) = prepared(4001, through_hub)
+  var turns = copy text
+  expect Sorter(layout, layout.districts(1 << 16), edit turns).symbol_bits == 12
+  expect layout.stretch_count().bit_width() == 16
+  expect_in_order(layout, text, sort_by_district(layout, text, 1 << 16))
 }
 
 test "histories that agree for very long are left to the other sort" {

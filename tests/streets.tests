@@ -54,3 +54,10 @@ test "answers are right where trips are alike for hundreds of turns" {
   trips = List.filled_by(6, at => line[10 * at..600 - 7 * at].list())
   expect_plain_answers(worlds.loops(5, trips), edit rng)
 }
+
+test "answers are right in every district when one endless loop needs the slower sort" {
+  var rng = random.new(6)
+  var trips = List.filled_by(18_000, _ => commute(600, edit rng))
+  trips.push(List.filled(2000, 600))
+  expect_plain_answers(worlds.loops(601, trips), edit rng)
+}
