@@ -153,7 +153,7 @@ inline fn with_field(word: u64, used: Int, value: u32) -> u64 {
   (word >> (used & 56)) | (u64(value) << (used & 7))
 }
 
-fn unknown_source() -> ProofOnly<Source> { proof_only(Source {}) }
+inline fn unknown_source() -> ProofOnly<Source> { proof_only(Source {}) }
 
 // Returns how many of a set's numbers are below `low`, and how many are below `high`. `bytes`
 // starts with the `size` bytes that `write` wrote, and goes on past them. Only a proof needs to
