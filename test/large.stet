@@ -12,6 +12,7 @@ fn main() {
   shuffled_trips()
   endless_loop()
   enormous_junction()
+  busy_hub()
 }
 
 fn check(holds: Bool, what: Str) {
@@ -34,6 +35,7 @@ fn busy_city() {
     check(index.divide(trip, 1).size == 1, "a trip is one piece")
   }
 
+  for size in [1, 3, 12] { check_every_route(index, trips, size) }
   for _ in 0..100 {
     check_answers(index, trips, part_of_a_trip(trips, 20, edit rng), 30)
   }
@@ -47,6 +49,7 @@ fn whole_day() {
   index = index_of(town.roads, trips)
   for trip in trips { check(index.follow(trip).count() > 0, "a trip is a passage") }
 
+  check_every_route(index, trips, 1)
   for _ in 0..6 {
     check_answers(index, trips, part_of_a_trip(trips, 100, edit rng), 30)
   }
@@ -65,6 +68,7 @@ fn crowded_streets() {
 
   roads = List.filled(12, Road { from: 0, to: 0 })
   index = index_of(roads, trips)
+  for size in [1, 4, 7] { check_every_route(index, trips, size) }
   sorted_index = index_of(roads, trips.sorted())
   for _ in 0..60 {
     (route, min_passages) = (part_of_a_trip(trips, 15, edit rng), 1 << rng.below(19))
@@ -121,6 +125,32 @@ fn check_answers(index: Index, trips: [List<Segment>], route: [Segment], min_pas
   }
 }
 
+// Checks the count and the turns of every route of this size that was driven, and so every record.
+fn check_every_route(index: Index, trips: [List<Segment>], size: Size) {
+  longer = every_count(trips, size + 1)
+  var ended = Map<List<Segment>, Int>()
+  for trip in trips { ended.increment(trip.last_items(size)) }
+  for route, count in every_count(trips, size) {
+    passages = index.follow(route)
+    next = passages.next_turns()
+    check(next.ended == (ended.get(route) else 0), "the trips that ended")
+    check(passages.count() == count, "the count")
+    check(next.turns.sum(turn => turn.count) + next.ended == count, "the sum of the turns")
+    for turn in next.turns {
+      check(longer.get(route + [turn.segment]) == Int(turn.count), "a turn's count")
+    }
+  }
+}
+
+fn every_count(trips: [List<Segment>], size: Size) -> Map<List<Segment>, Int> {
+  var counts = Map<List<Segment>, Int>()
+  for trip in trips {
+    for at in 0..trip.size - size + 1 { counts.increment(trip[at..at + size]) }
+  }
+
+  counts
+}
+
 // Returns how often each segment came after the route, and how often a trip ended with it.
 fn read_every_trip(trips: [List<Segment>], route: [Segment]) -> (Map<Segment, Int>, Int) {
   var turns = Map<Segment, Int>(), ended = 0
@@ -153,4 +183,29 @@ fn enormous_junction() {
   check(index.follow([0]).next_turns().turns.size == exits, "every exit")
   check(index.follow([0, u32(exits)]).count() == 10, "the last exit")
   check(index.follow([u32(exits), 0, u32(exits)]).count() == 1, "the last way through")
+}
+
+// So many roads meet at the hub that a sort key has room for only two turns, and yet where a car
+// goes depends on the roads before those.
+fn busy_hub() {
+  var rng = random.new(10)
+  spokes = 70_000
+  trips = List.filled_by(200_000, _ => {
+    List.filled_by(rng.between(1, 12), at => {
+      if at % 2 == 1 {
+        0
+      } else {
+        u32(1 + rng.below(if rng.chance(0.3) { spokes } else { 3 }))
+      }
+    })
+  })
+
+  index = index_of(List.filled(spokes + 1, Road { from: 0, to: 0 }), trips)
+
+  // Only counts are checked, since `next_turns` would try all of the hub's exits for each route.
+  for size in [2, 5, 8] {
+    for route, count in every_count(trips, size) {
+      check(index.follow(route).count() == count, "the count")
+    }
+  }
 }
