@@ -85,8 +85,9 @@ proof fn stays_ahead(
 
   if count == 0 { return }
   stays_ahead(trips, route, min_passages, pieces, other, count - 1)
-  prove count <= other.size
   (piece, rival) = (pieces[count - 1], other[count - 1])
+
+  // So if the rival ended later, the piece and its next segment would be a part of the rival.
   prove rival.start <= piece.start
   if piece.end < rival.end {
     part_is_as_traveled(trips, route, rival.start, piece.start, piece.end, rival.end)
@@ -126,5 +127,4 @@ proof fn part_is_as_driven(
 
   if end == 0 { return }
   part_is_as_driven(trip, part, whole, offset, end - 1)
-  prove if is_driven_at(trip, whole, end - 1) { is_driven_at(trip, part, end - 1 + offset) }
 }

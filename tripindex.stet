@@ -142,9 +142,6 @@ pub simd fn Index.divide(self, route: [Segment], min_passages: Int) -> List<Piec
   pieces = division.divide(proof_only(@network.ahead), @records, route, turns, min_passages)
   prove every piece in pieces { @is_longest(route, piece, min_passages) } by {
     following.count_of_part(@network.ahead, @records, route, piece.start, piece.end)
-    if piece.end < route.size {
-      following.count_of_part(@network.ahead, @records, route, piece.start, piece.end + 1)
-    }
   }
 
   pieces

@@ -64,10 +64,8 @@ pub simd fn divide(
   var pieces = List<Piece>(), start: Size = 0, turns_left = turns
   while start < route.size {
     invariant lists_turns(ahead, records, route, max(start - 1, 0), turns_left)
-    invariant every piece in pieces { is_longest(ahead, records, route, piece, min_passages) }
     decreases route.size - start
 
-    proof if start > 0 { step_on(ahead, records, route, start, turns_left) }
     if turns_left.first()?.at == start { turns_left = turns_left[1..] }
     (piece, taken) = longest_piece(ahead, records, route, turns_left, start, min_passages)
     pieces.push(piece)
@@ -97,7 +95,6 @@ inline fn longest_piece(
 
   var visits = records.all_visits(route[start])
   if visits.count < min_passages {
-    proof count_along(ahead, records, route, start, start, start + 1, 0)
     return (Piece { start, end: start + 1, count: visits.count, is_thin: true }, 0)
   }
 
@@ -128,6 +125,5 @@ inline fn longest_piece(
     count_along(ahead, records, route, start, at, stop, steps + 1)
   }
 
-  proof skip_turns(ahead, records, route, start, turns, taken, at + steps)
   (Piece { start, end: at + steps + 1, count: reached.count, is_thin: false }, taken)
 }

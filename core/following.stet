@@ -107,9 +107,6 @@ pub proof fn count_of_part(
       and joined(ahead, records, route, start, start + size).at
         == start + joined(ahead, records, part, 0, size).at
   }
-
-  at = joined(ahead, records, part, 0, part.size).at
-  prove part[at..part.size] == route[start + at..end]
 }
 
 // Checks a route, and finds its turns. Each turn has to wait for the range that the one before it
@@ -128,14 +125,11 @@ pub inline fn find_turns(network: Network, records: Records, route: [Segment]) -
     RouteTurn { at, exit: Exit.untaken() }
   })
 
-  spec positions = turns_before(network.ahead, route, route.size)
   proof routes.turns_have_no_gaps(network.ahead, route, route.size)
   records.prefetch_summary(route[0])
   records.prefetch_summary(route[route.size - 1])
   for turn in turns { records.prefetch_exits(route[turn.at - 1]) }
   for k, edit turn in turns {
-    invariant turns.size == positions.size
-      and every j in 0..turns.size { turns[j].at == positions[j] }
     invariant every j in 0..k {
       turns[j].exit == records.exit_to(route[turns[j].at - 1], route[turns[j].at])
     }

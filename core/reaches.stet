@@ -59,12 +59,8 @@ pub fn write(edit out: List<u8>, reaches: [u8], first: u32, street_size: u16) ->
 
   var stopped = [u32(0); 256], through = [u32(0); 256]
   for number in 0..table.checkpoint_count() {
-    invariant (old out).is_prefix_of(out) and appears_at(out, reaches, table.at)
     invariant out.size == table.note_at(number, 0)
     invariant if is_inside { table.has_checkpoints(out, reaches, number) }
-    invariant every reach in 0..256 {
-      stopped[reach] == reaches[..min(number * spacing, reaches.size)].count(each => each == reach)
-    }
 
     for at, reach in reaches.chunk_up_to(number, spacing) {
       invariant every other in 0..256 {
@@ -104,8 +100,6 @@ pub fn write(edit out: List<u8>, reaches: [u8], first: u32, street_size: u16) ->
       every position in 0..street_size {
         table.noted(out, earlier, position) == table.noted(before, earlier, position)
       }
-    } by {
-      note_stays(table, before, out, number, earlier, position)
     }
   }
 
@@ -138,8 +132,6 @@ pub proof fn table_is_exact(table: Table, bytes: [u8], reaches: [u8], cars: Cars
   (low, high) = (max(cars.start - table.first, 0), max(cars.end - table.first, 0))
   before_is_exact(table, bytes, reaches, low, cars.position + steps)
   before_is_exact(table, bytes, reaches, high, cars.position + steps)
-  prove bytes[table.at + low..table.at + high] == own
-  unfold table.left(bytes, cars, steps)
 }
 
 // Returns how many of the next `steps` the cars drive while `min_count` of them are left, and how
@@ -294,12 +286,6 @@ inline fn block(reaches: [u8], wanted: [u8], number: Int) -> Block {
   }
 
   prove found[..kept] == reaches[min(first, size)..min(first + block_size, size)]
-  prove every position in 1..256 {
-    found.count(reach => reach >= position) == found[..kept].count(reach => reach >= position)
-  } by {
-    count_join(found[..kept], found[kept..], reach => reach >= position)
-    count_range(found[kept..], reach => reach >= position)
-  }
 
   found
 }

@@ -163,10 +163,6 @@ pub proof fn Records.left_ignores_the_rest(
     every at in 0..=steps { stretch[at] == other[at] }
   claim @left(visits, stretch, steps) == @left(visits, other, steps)
   claim @left(visits, stretch, 0) == visits.count
-
-  prove every at in 0..=steps {
-    @left_without_table(visits, stretch, at) == @left_without_table(visits, other, at)
-  }
 }
 
 inline fn Visits.cars(self, summary: Summary) -> reaches.Cars {
@@ -208,8 +204,6 @@ simd fn Records.drive_without_table(
 
   var reached = visits
   for at in 1..stretch.size {
-    invariant reached == @left_without_table(visits, stretch, at - 1)
-
     further = @go_straight(reached, stretch[at])
     if further.count < min_count { return (at - 1, reached) }
     reached = further

@@ -199,9 +199,6 @@ inline fn turns_in_block(ahead: [Segment], route: [Segment], start: Size) -> u64
   steps = route.size - 1
   if steps < row_size {
     for at in 0..steps {
-      invariant every step in 0..at { is_noted(ahead, route, step, has_bit(turning, step)) }
-      invariant every k in at..64 { not has_bit(turning, k) }
-
       if route[at] >= ahead.size { return none }
       turning = with_bits(turning, u16(ahead[route[at]] != route[at + 1]), 0, at)
     }
@@ -211,7 +208,6 @@ inline fn turns_in_block(ahead: [Segment], route: [Segment], start: Size) -> u64
 
   end = min(start + block_size, steps)
   while first < end {
-    invariant (first - start) % row_size == 0 and start <= first <= start + block_size
     invariant every step in start..min(first, end) {
       is_noted(ahead, route, step, has_bit(turning, step - start))
     }

@@ -68,10 +68,8 @@ pub inline fn write(edit out: List<u8>, runs: [Run], base: u32) -> Shape {
     out.put_le16s(runs, run => u16(run.start - base))
   }
 
-  spec (starts, width) = (out, if is_wide { 4 } else { 2 })
-  prove if source.is_in_order() { has_starts(starts[first..], width, source) }
+  spec starts = out
   bits = write_excesses(edit out, runs)
-  prove if source.is_in_order() { has_starts(out[first..], width, source) }
   proof if source.is_in_order() {
     excesses_stay(out, out[first..], 8 * starts.size, 8 * first, bits, runs, runs.size)
   }
@@ -176,7 +174,6 @@ pub inline fn ranks(
   }
 
   bits = Int(shape)
-  proof if is_valid { count_from_size(source.runs.size, 2, bits, size) }
   count = u32(8 * size - bits) / u32(16 + bits)
   low_limit = u16(min(low, 0xffff))
   high_limit = u16(min(high, 0xffff))
@@ -230,7 +227,6 @@ inline fn narrow_rank(
 
   found = ones_before(below, candidates)
   last = max(found, 1) - 1
-  prove if is_valid { is_last_below(source, from + last, limit) }
   proof if is_valid { rank_at_run(source, from + last, limit) }
   rank_in(
     bytes,
@@ -295,7 +291,6 @@ inline fn rank_in(
   }
 
   at = first_bit + run * bits
-  prove at + bits == first_bit + (run + 1) * bits
   before = bits_at(bytes, at, bits)
   run + min(bits_at(bytes, at + bits, bits) + 1, before + max(0, beyond))
 }

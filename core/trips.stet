@@ -117,7 +117,6 @@ pub simd fn Trips.add(edit self, trip: [Segment]) fails RouteError {
 
   @pending.push(Turn { from: trip[trip.size - 1], to: outside })
   proof turns_of_next_trip(@streets.ahead, @driven, trip, trip.size)
-  prove (@driven + trip + [outside])[..@driven.size + trip.size] == @driven + trip[..trip.size]
   @driven = proof_only(@driven + trip + [outside])
   if @pending.size >= min(@next_review, max_pending) {
     @number_pending()
@@ -136,15 +135,12 @@ fn Trips.number_pending(edit self) {
   })
 
   for at in 0..numbers.size {
-    invariant (old @turns).all.is_prefix_of(@turns.all)
     invariant every k in 0..at { names(@turns.all, numbers[k], @pending[k]) }
     invariant every k in at..numbers.size { may_name(@turns.all, numbers[k], @pending[k]) }
 
     if numbers[at] == unseen { numbers[at] = @turns.number(@pending[at]) }
   }
 
-  prove @text[..first] == old @text
-  prove named(@turns.all, @text) == named((old @turns).all, old @text) + @pending
   @pending.clear()
 }
 
@@ -330,7 +326,6 @@ inline fn rewrite_page(
     rewrite = rewrites[number]
     spec before = out[..size]
     for at in passed..rewrite.breaks_before_from {
-      invariant size <= out.size and (at == passed or at <= breaks.size)
       invariant out[..size] == before + if at == passed { [] } else { breaks[passed..at] }
 
       out[size] = breaks[at]

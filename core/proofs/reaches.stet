@@ -74,21 +74,6 @@ proof fn reaching_one_less(reaches: [u8], position: Int) {
     == reaches.count(reach => reach >= position + 1) + reaches.count(reach => reach == position)
 }
 
-proof fn note_stays(
-  table: Table,
-  bytes: [u8],
-  longer: [u8],
-  count: Int,
-  number: Int,
-  position: Int,
-) {
-  require bytes.is_prefix_of(longer), table.note_at(count, 0) <= bytes.size
-  require 0 <= number < count, 0 <= position < table.street_size
-  claim table.noted(longer, number, position) == table.noted(bytes, number, position)
-
-  prove (number + 1) * table.street_size <= count * table.street_size
-}
-
 proof fn before_is_exact(table: Table, bytes: [u8], reaches: [u8], count: Int, position: Int) {
   require table.holds(bytes, reaches), 0 <= count <= reaches.size, 0 <= position < table.street_size
   claim table.before(bytes, count, position) == reaching_in(reaches, 0, count, position)

@@ -56,9 +56,6 @@ proof fn excesses_rise(runs: [Run], count: Int) {
   require every run in runs { run.length > 0 }
   require 0 <= count <= runs.size
   claim 0 <= excess_of(runs, count) <= excess_of(runs, runs.size)
-
-  prove runs[..count].sum(run => Int(run.length)) >= count
-  prove runs[count..].sum(run => Int(run.length)) >= runs.size - count
 }
 
 proof fn rank_at_run(source: Source, run: Int, limit: Int) {
@@ -69,12 +66,8 @@ proof fn rank_at_run(source: Source, run: Int, limit: Int) {
   claim source.rank(limit)
     == run + min(excess_of(runs, run + 1) + 1, excess_of(runs, run) + max(0, beyond))
 
-  prove every other in runs[..run] { other.below(limit + source.base) == other.length }
-  prove every other in runs[run + 1..] { other.below(limit + source.base) == 0 }
   prove runs[..run].sum(other => other.below(limit + source.base))
     == runs[..run].sum(other => Int(other.length))
-  prove runs[run + 1..].sum(other => other.below(limit + source.base)) == 0
-  prove runs == runs[..run] + [runs[run]] + runs[run + 1..]
 }
 
 // A set's size gives its number of runs, since it's rounded up by less than a run.
@@ -82,8 +75,6 @@ proof fn count_from_size(count: Int, width: Int, bits: Int, size: Int) {
   require count >= 0, bits >= 0, width == 2 or width == 4
   require size == width * count + ((count + 1) * bits + 7) / 8
   claim (8 * size - bits) / (8 * width + bits) == count
-
-  prove count * (8 * width + bits) <= 8 * size - bits < (count + 1) * (8 * width + bits)
 }
 
 proof fn word_has_bits(bytes: [u8], at: Int) {
@@ -107,12 +98,6 @@ proof fn excesses_stay(
   }
 
   claim has_excesses(other, first_bit - shift, bits, runs, last)
-
-  prove every k in 0..=last {
-    has_field(other, first_bit - shift + k * bits, bits, excess_of(runs, k))
-  } by {
-    prove 0 <= k * bits and (k + 1) * bits <= (last + 1) * bits
-  }
 }
 
 proof fn field_in_word(word: u64, shift: Int, bits: Int, value: u32) {
@@ -149,7 +134,4 @@ pub fn ranks_are_exact(
 proof fn set_stays(bytes: [u8], longer: [u8], shape: Shape, source: Source) {
   require holds(bytes, bytes.size, shape, source), bytes.is_prefix_of(longer)
   claim holds(longer, bytes.size, shape, source)
-
-  (count, width) = (source.runs.size, if shape >= wide { 4 } else { 2 })
-  excesses_stay(bytes, longer, 8 * width * count, 0, shape % wide, source.runs, count)
 }

@@ -7,10 +7,6 @@ spec fn named(all: [Turn], numbers: [u32]) -> List<Turn> {
   numbers.map(number => all.get(number) else Turn { from: outside, to: outside })
 }
 
-proof fn named_join(all: [Turn], first: [u32], second: [u32]) {
-  claim named(all, first + second) == named(all, first) + named(all, second)
-}
-
 // The turns of a trip, as far as position `end`, come after those of the trips before it.
 proof fn turns_of_next_trip(ahead: [Segment], driven: [Segment], trip: [Segment], end: Size) {
   require ahead.size <= outside, is_log(ahead.size, driven), driven[driven.size - 1] == outside
@@ -21,8 +17,6 @@ proof fn turns_of_next_trip(ahead: [Segment], driven: [Segment], trip: [Segment]
       + [Turn { from: outside, to: trip[0] }]
       + turns_before(ahead, trip, end).map(at => Turn { from: trip[at - 1], to: trip[at] })
 
-  longer = driven + trip[..end]
-  prove longer[..longer.size - 1] == driven + trip[..end - 1]
   if end > 1 { turns_of_next_trip(ahead, driven, trip, end - 1) }
 }
 
@@ -149,26 +143,13 @@ proof fn rewriting_keeps_trips(
   if driven.size == 1 { return }
   (earlier, step) =
     (driven[..driven.size - 1], Turn { from: driven[driven.size - 2], to: driven[driven.size - 1] })
-  earlier_count = turns_of(old_ahead, earlier).size
-  prove named(all, text[..earlier_count]) == named(all, text[..count])[..earlier_count]
   rewriting_keeps_trips(all, old_ahead, ahead, breaks, breaks_before, rewrites, text, earlier)
 
-  middle = mark(breaks_before, step.from)
-  so_far = replaced(text, rewrites, breaks, 0, earlier_count)
-    + breaks[rewrite_at(text, rewrites, earlier_count - 1).breaks_before_to..middle]
   if is_stored(old_ahead, step) {
-    prove named(all, text[..count])[count - 1] == step
     prove names(all, text[count - 1], step)
     prove start == end
-    kept: List<u32> = if is_stored(ahead, step) { [text[count - 1]] } else { [] }
-    prove replaced(text, rewrites, breaks, 0, count) + breaks[start..end] == so_far + kept
-    named_join(all, so_far, kept)
   } else {
     prove is_listed(all, old_ahead, ahead, breaks, breaks_before, step.from)
-    prove end == middle + Int(is_stored(ahead, step))
-    prove replaced(text, rewrites, breaks, 0, count) + breaks[start..end]
-      == so_far + breaks[middle..end]
-    named_join(all, so_far, breaks[middle..end])
   }
 }
 
@@ -187,14 +168,4 @@ proof fn log_reads_back(streets: Streets, driven: [Segment]) {
   if driven.size == 1 { return }
   earlier = driven[..driven.size - 1]
   log_reads_back(streets, earlier)
-  step = Turn { from: driven[driven.size - 2], to: last }
-  if is_stored(streets.ahead, step) {
-    turns = turns_of(streets.ahead, driven)
-    prove turns[..turns.size - 1] == turns_of(streets.ahead, earlier)
-    prove found == driven
-  } else {
-    prove streets.places[last] == streets.places[step.from] + 1
-      and streets.segments[streets.places[last]] == last
-    prove drive_on(streets, found, last) == drive_on(streets, found, step.from) + [last]
-  }
 }
