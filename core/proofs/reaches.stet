@@ -84,3 +84,43 @@ proof fn before_is_exact(table: Table, bytes: [u8], reaches: [u8], count: Int, p
   prove reaching_in(reaches, 0, high, position)
     == reaching_in(reaches, 0, low, position) + reaching_in(reaches, low, high, position)
 }
+
+// Whatever is around a table, `drive` counts exactly the reaches that `write` was given.
+// given.
+pub fn drive_is_exact(
+  reaches: [u8],
+  first: u32,
+  street_size: u16,
+  take before: List<u8>,
+  after: [u8],
+  cars: Cars,
+  steps: u8,
+  min_count: Int,
+) -> (u8, u32) {
+  require cars.start <= cars.end <= first + reaches.size,
+    every reach in reaches { reach < street_size }
+  spec own = reaches[max(cars.start - first, 0)..max(cars.end - first, 0)]
+  claim result.1
+    == if result.0 == 0 {
+      cars.count
+    } else {
+      own.count(reach => reach >= cars.position + result.0)
+    }
+
+  claim result.0 == steps or own.count(reach => reach > cars.position + result.0) < min_count
+
+  var bytes = take before
+  table = write(edit bytes, reaches, first, street_size)
+  spec written = bytes
+  bytes.extend(after)
+  proof table_stays(table, written, bytes, reaches)
+  (driven, left) = table.drive(bytes, cars, steps, min_count)
+  proof if driven > 0 { table_is_exact(table, bytes, reaches, cars, driven) }
+  proof if driven < steps { table_is_exact(table, bytes, reaches, cars, driven + 1) }
+  (driven, left)
+}
+
+proof fn table_stays(table: Table, bytes: [u8], longer: [u8], reaches: [u8]) {
+  require table.holds(bytes, reaches), bytes.is_prefix_of(longer)
+  claim table.holds(longer, reaches)
+}
