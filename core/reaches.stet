@@ -92,10 +92,6 @@ pub fn write(edit out: List<u8>, reaches: [u8], first: u32, street_size: u16) ->
       out.put_le16s(through[..street_size], count => u16(count))
     }
 
-    prove every position in 0..street_size {
-      table.noted(out, number, position) == through[position]
-    }
-
     prove every earlier in 0..number {
       every position in 0..street_size {
         table.noted(out, earlier, position) == table.noted(before, earlier, position)

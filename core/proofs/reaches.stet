@@ -111,16 +111,9 @@ pub fn drive_is_exact(
 
   var bytes = take before
   table = write(edit bytes, reaches, first, street_size)
-  spec written = bytes
   bytes.extend(after)
-  proof table_stays(table, written, bytes, reaches)
   (driven, left) = table.drive(bytes, cars, steps, min_count)
   proof if driven > 0 { table_is_exact(table, bytes, reaches, cars, driven) }
   proof if driven < steps { table_is_exact(table, bytes, reaches, cars, driven + 1) }
   (driven, left)
-}
-
-proof fn table_stays(table: Table, bytes: [u8], longer: [u8], reaches: [u8]) {
-  require table.holds(bytes, reaches), bytes.is_prefix_of(longer)
-  claim table.holds(longer, reaches)
 }

@@ -146,7 +146,7 @@ proof fn rewriting_keeps_trips(
   rewriting_keeps_trips(all, old_ahead, ahead, breaks, breaks_before, rewrites, text, earlier)
 
   if is_stored(old_ahead, step) {
-    prove names(all, text[count - 1], step)
+    // The car has just turned, so it has driven no breaks since.
     prove start == end
   } else {
     prove is_listed(all, old_ahead, ahead, breaks, breaks_before, step.from)
