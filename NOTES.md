@@ -14,4 +14,6 @@
 
 ## Other rules
 - Of several divisions with the fewest pieces, the one whose earlier pieces are longest is returned.
+- With a minimum of 0 or less, the whole route is one piece, even if nobody drove it.
+- A trip that has a fault and also doesn't fit is refused for its fault, and not as `Full`.
 - The order in which trips were added changes no answer, nor the index's size.

@@ -91,16 +91,45 @@ bench/main.stet takes the number of trips and the city's width, and asks about r
 The index is largest for trips that seldom go straight on: random walks take about 3 bytes a segment. bench/odd.stet times those and other unusual inputs.
 
 ## What's proved, and what's tested
-Proved, for every call that returns:
+The proofs cover the way in and the way out, and not the middle. **That `finish` turns the stored trips into the right records is only tested,** and so that a route's count and its next turns are the true ones is only tested too.
+
+### Proved
+These hold for every call that returns.
+
+Adding trips:
 - A trip is accepted exactly when it isn't empty, its segments are known and connected, and there's room. A refused trip leaves the builder as it was.
-- `follow` and `divide` refuse exactly the routes that are empty, disconnected or have an unknown segment.
-- A division's pieces cover the route in order, with no gap or overlap. A piece is flagged exactly when the count that it reports is below the minimum, and a flagged piece is one segment. That the count is right is only tested.
+- The builder stores every accepted trip as it was given, in order and apart from the others. They can be read back from its turns, however often it changes its streets.
+- Each trip takes one place of the room for itself and one for each segment, so the roads and the stored turns together never outgrow 32 bits.
 
-A route is checked by vector code, and one that it turns down is checked again by a plain loop, which names the fault. If that found none, the call would panic. That this never happens is only tested.
+Refusals:
+- `follow` and `divide` refuse exactly the routes that are empty, disconnected or have an unknown segment, going by the roads that the builder was given.
+- A `RouteError` names the first fault and its position. `Full` is only given for a trip that has no fault.
+- The check of a trip or a route never panics.
 
-Only tested, against a plain version that reads every trip (tests/plain.tests):
-- Counts, next turns and the trips that ended are right, and the last two add up to the first.
-- No division has fewer pieces.
-- An accepted trip is stored as it was given, and `finish` keeps the builder's roads.
+Next turns:
+- The turns and the trips that ended add up to the count. Going straight on is counted as whatever is left, so this doesn't show that the cars went where it says.
+- Every turn that's listed has a count above 0, with the most common first and then by segment.
 
-test/large.stet also checks counts, turns and divisions on up to a million trips. Indexing and arithmetic in the compressed code are checked at run time, so a slip there would panic and not read out of range.
+Divisions:
+- The pieces cover the route in order, with no gap or overlap. A piece is flagged exactly when its count is below the minimum, and a flagged piece is one segment.
+- A piece's count is the one that `follow` gives for it. Unless it's flagged or the last, `follow` gives too few for it with one more segment.
+- If `follow`'s counts are true for the parts of a route, then no division has fewer pieces, and none gets further in as many (proved.stet).
+
+The two packed forms, each by itself:
+- A set of runs that were in order says exactly how many of its numbers are below any limit.
+- A street's table says exactly how many of a range of its cars reach each segment.
+
+That `finish` gives these two the right data, and that a record leads to the right one, is only tested.
+
+### Checked at run time
+A call panics if one of these checks fails. Only tests show that none does, even in `add` once a trip has passed its own check.
+- Every segment is in exactly one street, and a street's segments are connected. That's checked each time that streets are chosen.
+- A change of streets finds each turn that it needs, and fills exactly the space that it measured.
+- The compressed code's indexes are in range, and its arithmetic doesn't overflow. `stet add` reports about 290 such guards.
+
+### Only tested
+- Counts, next turns and the trips that ended agree with a plain version that reads every trip (tests/plain.tests). So do the pieces' counts and their number. The tests try random worlds, and every world of up to two trips of up to three segments on three roads.
+- Both sorts put the cars in order of their whole history.
+- The order in which trips were added changes no answer, nor the index's size.
+- test/large.stet checks answers on up to a million trips, including those for every route of a few sizes that was driven.
+- test/capacity.stet fills an index to its last place with laps of a ring, and checks its answers. No test has more than a few million cars on one segment, or an index of more than some tens of megabytes.
