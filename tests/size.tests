@@ -1,0 +1,30 @@
+// The tests of compression take `size_in_bytes` at its word, so these compare it with the heap.
+
+import random
+import sim
+import tripindex { Index }
+import ./worlds { commuter_world, loops, random_world }
+
+fn bytes_to_copy(index: Index) -> Int {
+  var twin: Index? = none
+  bytes = sim.bytes_allocated(() => { twin = copy index })
+  expect twin is not none
+  bytes
+}
+
+test "an index's size is the memory that a copy of it takes" (seed: u32, is_commute: Bool) {
+  var rng = random.new(seed)
+  world = if is_commute {
+    commuter_world(edit rng, rng.between(1, 100), 1)
+  } else {
+    random_world(edit rng)
+  }
+
+  index = world.index()
+  expect index.size_in_bytes() == bytes_to_copy(index)
+}
+
+test "so is that of an index with no trips" {
+  index = loops(each(0, 1, 1000), []).index()
+  expect index.size_in_bytes() == bytes_to_copy(index)
+}
