@@ -54,3 +54,11 @@ test "every range that ends near a checkpoint, or halfway to one, is right" {
     }
   }
 }
+
+// The claims on `drive_is_exact` would also hold if it always panicked.
+test "the round trip that's proved does return" {
+  cars = Cars { start: 0, end: 9, count: 4, position: 0 }
+  after = List.filled(padding, u8(7))
+  expect drive_is_exact([0, 2, 1, 2], 5, 3, [9], after, cars, 2, 2) == (2, 2)
+  expect drive_is_exact([0, 2, 1, 2], 5, 3, [9], after, cars, 2, 3) == (1, 3)
+}

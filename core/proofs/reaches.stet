@@ -85,8 +85,8 @@ proof fn before_is_exact(table: Table, bytes: [u8], reaches: [u8], count: Int, p
     == reaching_in(reaches, 0, low, position) + reaching_in(reaches, low, high, position)
 }
 
-// Whatever is around a table, `drive` counts exactly the reaches that `write` was given.
-// given.
+// Whatever is around a table, `drive` counts exactly the reaches that `write` was given. It only
+// returns if `after` has room for the padding.
 pub fn drive_is_exact(
   reaches: [u8],
   first: u32,
