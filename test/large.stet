@@ -202,10 +202,14 @@ fn busy_hub() {
 
   index = index_of(List.filled(spokes + 1, Road { from: 0, to: 0 }), trips)
 
-  // Only counts are checked, since `next_turns` would try all of the hub's exits for each route.
   for size in [2, 5, 8] {
     for route, count in every_count(trips, size) {
       check(index.follow(route).count() == count, "the count")
     }
+  }
+
+  // The other answers are only sampled, since `next_turns` may try all of the hub's exits.
+  for _ in 0..100 {
+    check_answers(index, trips, part_of_a_trip(trips, 12, edit rng), 1 << rng.below(12))
   }
 }
