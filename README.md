@@ -88,7 +88,10 @@ bench/main.stet takes the number of trips and the city's width, and asks about r
 
     stet build bench/main.stet -o tmp/bench && tmp/bench 1000000 100
 
-The index is largest for trips that seldom go straight on: random walks take about 3 bytes a segment. bench/odd.stet times those and other unusual inputs.
+Three kinds of input cost much more than those. bench/odd.stet times an example of each.
+- **Trips that seldom go straight on** hardly compress. Random walks on a grid take about 3 bytes a segment, and just over 4 where each road is driven 100,000 times, which is more than plain lists take.
+- **Trips that are alike for very many turns** make the whole index use the slower sort, on one core. One shuttle that circles a block 500 times takes `finish` on a million city trips from 0.14 s to 1.6 s, and doubles its peak memory.
+- **A segment that trips left in very many different ways** has its exits tried one by one, at about 15 ns each. `next_turns` does that for a route that ends there. So do `follow` and `divide` for one that goes straight through, if the street has no table. With 70,000 exits, a call takes about 1 ms.
 
 ## What's proved, and what's tested
 The proofs cover the way in and the way out, and not the middle. **That `finish` turns the stored trips into the right records is only tested,** and so that a route's count and its next turns are the true ones is only tested too.
