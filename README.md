@@ -111,7 +111,7 @@ Refusals:
 
 Next turns:
 - The turns and the trips that ended add up to the count. Going straight on is counted as whatever is left, so this doesn't show that the cars went where it says.
-- Every turn that's listed has a count above 0, with the most common first and then by segment.
+- Every turn that's listed has a count above 0, with the most common first and then by segment. That none is listed twice is only tested.
 
 Divisions:
 - The pieces cover the route in order, with no gap or overlap. A piece is flagged exactly when its count is below the minimum, and a flagged piece is one segment.
@@ -126,7 +126,7 @@ That `finish` gives these two the right data, and that a record leads to the rig
 
 ### Checked at run time
 A call panics if one of these checks fails. Only tests show that none does, even in `add` once a trip has passed its own check.
-- Every segment is in exactly one street, and a street's segments are connected. That's checked each time that streets are chosen.
+- Every segment has exactly one place among the streets, and connects to the one that's straight ahead of it. That's checked each time that streets are chosen, but the list of where each street starts and ends is only tested.
 - A change of streets finds each turn that it needs, and fills exactly the space that it measured.
 - The compressed code's indexes are in range, and its arithmetic doesn't overflow. `stet add` reports about 290 such guards.
 
@@ -134,5 +134,6 @@ A call panics if one of these checks fails. Only tests show that none does, even
 - Counts, next turns and the trips that ended agree with a plain version that reads every trip (tests/plain.tests). So do the pieces' counts and their number. The tests try random worlds, and every world of up to two trips of up to three segments on three roads.
 - Both sorts put the cars in order of their whole history.
 - The order in which trips were added changes no answer, nor the index's size.
+- `size_in_bytes` is exactly the memory that a copy of the index takes.
 - test/large.stet checks answers on up to a million trips, including those for every route of a few sizes that was driven.
 - test/capacity.stet fills an index to its last place with laps of a ring, and checks its answers. No test has more than a few million cars on one segment, or an index of more than some tens of megabytes.
