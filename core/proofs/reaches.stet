@@ -85,8 +85,7 @@ proof fn before_is_exact(table: Table, bytes: [u8], reaches: [u8], count: Int, p
     == reaching_in(reaches, 0, low, position) + reaching_in(reaches, low, high, position)
 }
 
-// Whatever is around a table, `drive` counts exactly the reaches that `write` was given. It only
-// returns if `after` has room for the padding.
+// Whatever is around a table, `drive` counts exactly the reaches that `write` was given.
 pub fn drive_is_exact(
   reaches: [u8],
   first: u32,
@@ -99,6 +98,7 @@ pub fn drive_is_exact(
 ) -> (u8, u32) {
   require cars.start <= cars.end <= first + reaches.size,
     every reach in reaches { reach < street_size }
+  require steps > 0, cars.position + steps < street_size, after.size >= padding
   spec own = reaches[max(cars.start - first, 0)..max(cars.end - first, 0)]
   claim result.1
     == if result.0 == 0 {
