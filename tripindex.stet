@@ -12,6 +12,7 @@ import ./core/network { check_route, connect_alike, is_drivable, is_first_fault,
 import ./core/records { Records, Visits }
 import ./core/routes { Network }
 import ./core/suffixes
+import ./core/timed { TimedTrips, find_time_fault }
 import ./core/trips { Trips }
 
 // One direction of a street, as in `Road { from: 4, to: 7 }`, where 4 and 7 are junctions.
@@ -22,6 +23,9 @@ pub type Segment = network.Segment
 
 // Why a trip or a route can't be driven: `empty`, `unknown_segment(at)` or `disconnected(at)`.
 pub type RouteError = network.RouteError
+
+// Why a trip's times can't be used: `wrong_count(segments, times)` or `out_of_range(at)`.
+pub type TimeError = timed.TimeError
 
 // The most that the roads, the trips and all of the trips' segments can add up to, since the index
 // numbers them in 32 bits.
@@ -37,7 +41,7 @@ Full is Shown {
 }
 
 // Collects the trips for an index.
-pub type Builder { trips: Trips, room: Int }
+pub type Builder { trips: Trips, trip_count: u32, timed: TimedTrips, room: Int }
   // Each trip takes one place more than its segments do, and the log begins with one more.
   claim 0 <= @room <= capacity - @trips.network.links.size - (@trips.driven.size - 1)
   claim @trips.network.links.size + @trips.turn_count() <= capacity
@@ -50,7 +54,7 @@ pub fn Builder.new(take roads: List<Road>) -> Builder {
   claim result.trips.driven == [outside]
 
   room = capacity - roads.size
-  Builder { trips: Trips(roads), room }
+  Builder { trips: Trips(roads), trip_count: 0, timed: TimedTrips(), room }
 }
 
 // Adds a trip. One that's refused changes nothing, so the caller can go on to the next.
@@ -72,7 +76,22 @@ pub fn Builder.add(edit self, trip: [Segment]) fails RouteError | Full {
   }
 
   @trips.add(trip)
+  @trip_count += 1
   @room -= trip.size + 1
+}
+
+// Adds a trip with the whole seconds that it spent on each segment, from 0 to 86,400. It's refused
+// first for its segments, then for its times and then for lack of room, and that changes nothing.
+pub fn Builder.add_timed(edit self, trip: [Segment], seconds: [Int])
+    fails RouteError | TimeError | Full {
+  if find_time_fault(trip.size, seconds) is some(fault) {
+    check_route(@trips.network.links, trip)
+    fail fault
+  }
+
+  number = @trip_count
+  @add(trip)
+  @timed.add(number, seconds)
 }
 
 pub fn Builder.finish(take self) -> Index {

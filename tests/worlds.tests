@@ -66,3 +66,20 @@ pub fn commute(road_count: Int, edit rng: random.Rng) -> List<Segment> {
     u32(at)
   })
 }
+
+// A block of four roads, 0 1 2 4, with a dead end, 3, after the second.
+pub fn block_roads() -> List<Road> {
+  [(10, 11), (11, 12), (12, 13), (12, 14), (13, 10)].map(((from, to)) => Road { from, to })
+}
+
+// Four timed trips and two untimed ones on those roads.
+pub fn six_trips() -> Index {
+  var builder = Builder(block_roads())
+  builder.add_timed([0, 1, 2], [10, 20, 30])
+  builder.add([0, 1, 3])
+  builder.add_timed([0, 1, 2], [30, 5, 40])
+  builder.add_timed([0, 1], [12, 50])
+  builder.add([1, 3])
+  builder.add_timed([1, 3], [8, 100])
+  builder.finish()
+}
