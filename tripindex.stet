@@ -13,6 +13,7 @@ import ./core/records { Records, Visits }
 import ./core/routes { Network }
 import ./core/suffixes
 import ./core/timed { TimedTrips, find_time_fault }
+import ./core/times { Times }
 import ./core/trips { Trips }
 
 // One direction of a street, as in `Road { from: 4, to: 7 }`, where 4 and 7 are junctions.
@@ -97,15 +98,17 @@ pub fn Builder.add_timed(edit self, trip: [Segment], seconds: [Int])
 pub fn Builder.finish(take self) -> Index {
   claim result.network.links == @trips.network.links
 
-  (network, records) = building.build(take @trips)
-  Index { network, records }
+  (network, records, times) = building.build(take @trips, take @timed)
+  Index { network, records, times }
 }
 
 // The trips, in compressed form. An index never changes.
-pub type Index { network: Network, records: Records }
+pub type Index { network: Network, records: Records, times: Times? }
 
-// The memory that the index's data takes, including its copy of the roads.
-pub fn Index.size_in_bytes(self) -> Int { @network.size_in_bytes() + @records.size_in_bytes() }
+// The memory that the index's data takes, including its times and its copy of the roads.
+pub fn Index.size_in_bytes(self) -> Int {
+  @network.size_in_bytes() + @records.size_in_bytes() + (@times?.size_in_bytes() else 0)
+}
 
 // The count that `follow` gives for a route.
 pub spec fn Index.count_of(self, route: [Segment]) -> Int {
@@ -127,6 +130,7 @@ pub simd fn Index.follow(self, route: [Segment]) -> Passages fails RouteError {
   Passages {
     index: self,
     visits: following.follow(proof_only(@network.ahead), @records, route, turns),
+    route_size: route.size,
   }
 }
 
@@ -167,9 +171,22 @@ pub simd fn Index.divide(self, route: [Segment], min_passages: Int) -> List<Piec
 }
 
 // The passages along one route. It borrows the index, and takes no other memory.
-pub type Passages { index: read Index, visits: Visits }
+pub type Passages { index: read Index, visits: Visits, route_size: Size }
 
 pub fn Passages.count(self) -> Size { @visits.count }
+
+// How many of the passages were made by trips that have times.
+pub fn Passages.timed_count(self) -> Size {
+  all = @index.times else return 0
+  all.count(@index.records, @visits)
+}
+
+// The seconds that each timed passage took, from the start of the route's first segment to the end
+// of its last, with the shortest first.
+pub fn Passages.times(self) -> List<Int> {
+  all = @index.times else return []
+  all.list(@index.records, @visits, @route_size).sorted()
+}
 
 // Where a route's passages went next.
 pub data NextTurns {

@@ -22,5 +22,5 @@ test "a timed trip takes the same room, and is only refused as full if it has no
   expect builder.add([0]) fails Full {}
 
   index = builder.finish()
-  expect index.follow([0]).count() == 4
+  expect index.follow([0]).count() == 4 and index.follow([0]).times() == [1, 2, 6, 7]
 }

@@ -5,6 +5,8 @@ import ./layout { District, Layout }
 import ./records { Records, Written }
 import ./routes { Network }
 import ./sorting { Sorter, Unsuited }
+import ./timed { TimedTrips }
+import ./times { Times, timed_text }
 import ./transform
 import ./trips { Trips }
 
@@ -13,13 +15,17 @@ import ./trips { Trips }
 const min_district_stretches = 1 << 14
 const max_districts = 1024
 
-// Also returns the network, which is all that an index keeps of the trips.
-pub fn build(take added: Trips) -> (Network, Records) {
+// Also returns the network and any times, which are all that an index keeps of the trips.
+pub fn build(take added: Trips, take timed: TimedTrips) -> (Network, Records, Times?) {
   var trips = take added
   counts = trips.review()
   (network, streets, turns, taken) = trips.into_parts()
   layout = Layout(streets, turns, counts)
-  (network, Records(layout.streets.segments.size, write_districts(layout, taken)))
+  timed_turns = timed_text(layout, taken, timed)
+  written = Records(layout.streets.segments.size, write_districts(layout, taken))
+  if timed.all.is_empty() { return (network, written, none) }
+  found = Times(layout, written, timed_turns, timed)
+  (network, written, found)
 }
 
 fn write_districts(layout: Layout, take taken: List<u32>) -> List<Written> {

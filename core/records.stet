@@ -50,6 +50,9 @@ type Summary {
 
 inline fn Summary.start(self) -> Offset { (Int(@start_high) << 32) + @start_low }
 
+// Where a segment that was driven is in its street.
+pub inline fn Records.position(self, segment: Segment) -> u8 { @summaries[segment].position }
+
 pub inline fn Records.prefetch_summary(self, segment: Segment) { @summaries.prefetch(segment) }
 
 pub inline fn Records.prefetch_exits(self, segment: Segment) {
@@ -59,7 +62,12 @@ pub inline fn Records.prefetch_exits(self, segment: Segment) {
 }
 
 // The `count` stretches that are on a segment and have numbers from `start` up to `end`.
-pub type Visits { pub readonly segment: Segment, start: u32, end: u32, pub readonly count: u32 }
+pub type Visits {
+  pub readonly segment: Segment,
+  pub readonly start: u32,
+  pub readonly end: u32,
+  pub readonly count: u32,
+}
   claim @start <= @end
 
 pub inline fn Records.all_visits(self, segment: Segment) -> Visits {
@@ -105,6 +113,15 @@ pub inline fn Records.turn(self, visits: Visits, exit: Exit, next: Segment) -> V
     end: u32(exit.arrival + high),
     count: u32(high - low),
   }
+}
+
+// Of the stretches from number `first` on, some took a turn. Returns the first that they began.
+pub inline fn Records.first_after_turn(self, first: u32, segment: Segment, next: Segment) -> u32 {
+  @turn(
+    Visits { segment, start: first, end: first, count: 0 },
+    @find_exit(segment, next),
+    next,
+  ).start
 }
 
 // What `find_exit` and `turn` return. They're given names for recursive specs, which need a value

@@ -31,3 +31,5 @@ pub fn TimedTrips.add(edit self, number: u32, times: [Int]) {
   @all.push(TimedTrip { number, first: u32(@seconds.size()) })
   for time in times { @seconds.push(time) }
 }
+
+pub fn TimedTrips.into_seconds(take self) -> Seconds { take @seconds }

@@ -1,7 +1,7 @@
 // The order in which trips are added changes no answer, nor the index's size.
 
 import random
-import ./worlds { World, commuter_world, random_world }
+import ./worlds { World, commuter_world, random_world, timed_index }
 
 fn shuffled(world: World, edit rng: random.Rng) -> World {
   var trips = copy world.trips
@@ -31,4 +31,18 @@ test "reversing or shuffling the trips changes nothing" (seed: u32, is_commute: 
 
   expect_alike(world, World { ..world, trips: world.trips.reversed() }, edit rng)
   expect_alike(world, shuffled(world, edit rng), edit rng)
+}
+
+test "shuffling timed and untimed trips changes no time, nor the size" (seed: u32) {
+  var rng = random.new(seed)
+  world = random_world(edit rng)
+  var trips = world.timed_trips(edit rng)
+  index = timed_index(world.roads, trips)
+  rng.shuffle(edit trips)
+  other = timed_index(world.roads, trips)
+  expect index.size_in_bytes() == other.size_in_bytes()
+  for _ in 0..10 {
+    route = world.random_route(edit rng)
+    expect index.follow(route).times() == other.follow(route).times()
+  }
 }

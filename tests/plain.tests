@@ -1,4 +1,6 @@
-// A slow version of the package, written from SPEC.md, that reads every trip for every answer.
+// A slow version of the package, written from the spec, that reads every trip for every answer.
+
+import ./worlds { Trip }
 
 pub fn count(trips: [List<u32>], route: [u32]) -> Int {
   var total = 0
@@ -42,4 +44,17 @@ pub fn fewest_pieces(trips: [List<u32>], route: [u32], min_passages: Int) -> Int
   }
 
   fewest[route.size]
+}
+
+// The time of each timed passage, with the shortest first.
+pub fn times(trips: [Trip], route: [u32]) -> List<Int> {
+  var found = List<Int>()
+  for trip in trips {
+    seconds = trip.seconds else continue
+    for at in 0..trip.segments.size {
+      if trip.segments[at..].starts_with(route) { found.push(seconds[at..at + route.size].sum()) }
+    }
+  }
+
+  found.sorted()
 }

@@ -3,7 +3,7 @@
 import random
 import sim
 import tripindex { Index }
-import ./worlds { commuter_world, loops, random_world }
+import ./worlds { commuter_world, loops, random_world, timed_index }
 
 fn bytes_to_copy(index: Index) -> Int {
   var twin: Index? = none
@@ -22,6 +22,9 @@ test "an index's size is the memory that a copy of it takes" (seed: u32, is_comm
 
   index = world.index()
   expect index.size_in_bytes() == bytes_to_copy(index)
+
+  timed = timed_index(world.roads, world.timed_trips(edit rng))
+  expect timed.size_in_bytes() == bytes_to_copy(timed)
 }
 
 test "so is that of an index with no trips" {

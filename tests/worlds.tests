@@ -72,6 +72,31 @@ pub fn block_roads() -> List<Road> {
   [(10, 11), (11, 12), (12, 13), (12, 14), (13, 10)].map(((from, to)) => Road { from, to })
 }
 
+pub data Trip { segments: List<Segment>, seconds: List<Int>? }
+
+// Gives times to none of the trips, a few, about half or all.
+pub fn World.timed_trips(self, edit rng: random.Rng) -> List<Trip> {
+  share = [0.0, 0.05, 0.5, 0.5, 1.0, 1.0][rng.below(6)]
+  longest = [2, 239, 300, 86_400][rng.below(4)]
+  @trips.map(segments => {
+    if not rng.chance(share) { return Trip { segments, seconds: none } }
+    Trip { segments, seconds: segments.map(_ => rng.between(0, longest)) }
+  })
+}
+
+pub fn timed_index(roads: [Road], trips: [Trip]) -> Index {
+  var builder = Builder(roads.list())
+  for trip in trips {
+    if trip.seconds is some(seconds) {
+      builder.add_timed(trip.segments, seconds)
+    } else {
+      builder.add(trip.segments)
+    }
+  }
+
+  builder.finish()
+}
+
 // Four timed trips and two untimed ones on those roads.
 pub fn six_trips() -> Index {
   var builder = Builder(block_roads())

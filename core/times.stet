@@ -1,0 +1,163 @@
+// Finds the times of a route's passages. The records narrow a route to a range of stretches, and
+// this lists the stretches of timed trips by their numbers, with where each one's seconds are. A
+// passage's time is then the sum of the seconds that lead up to its last segment, so they can only
+// be one car's.
+//
+// The records don't follow single cars, since stretches with the same whole history may be in any
+// order. But no route tells those apart, so here they all have the number of the first of them.
+
+import parallel
+import ./layout { Layout }
+import ./packed { Ascending, Packed }
+import ./reaches { Cars, Table }
+import ./records { Records, Visits }
+import ./seconds { Seconds }
+import ./timed { TimedTrips }
+
+// The most stretches whose reaches are read one by one, without asking the table whether to.
+const max_scan = 256
+
+// A timed stretch's *rank* is its position in order of number. Nothing here has an item for each
+// road or each untimed stretch, so that a few timed trips take little memory in a large index.
+pub type Times {
+  numbers: Ascending,
+  // For each street that has a timed stretch, the number after those of all its stretches.
+  street_ends: List<u32>,
+  // One table of the reaches of all timed stretches, by rank. It starts with the reaches.
+  table: Table,
+  table_bytes: List<u8>,
+  // For each rank, where the stretch's last segment is among the seconds.
+  lasts: Packed,
+  seconds: Seconds,
+}
+
+pub fn Times.size_in_bytes(self) -> Int {
+  @numbers.size_in_bytes()
+    + 4 * @street_ends.size
+    + @table_bytes.size
+    + @lasts.size_in_bytes()
+    + @seconds.size_in_bytes()
+}
+
+// The turns of the timed trips, without the untimed ones between them.
+pub fn timed_text(layout: Layout, text: [u32], timed: TimedTrips) -> List<u32> {
+  var found = List<u32>(), trip: u32 = 0, wanted = timed.all[..]
+  for number in text {
+    next = wanted.first() else break
+    if trip == next.number { found.push(number) }
+    if layout.turns[number].is_end() {
+      if trip == next.number { wanted = wanted[1..] }
+      trip += 1
+    }
+  }
+
+  found
+}
+
+data Stretch { number: u32 = 0, last: u32 = 0, reach: u8 = 0 }
+
+// `text` is what `timed_text` returned.
+pub fn Times.new(layout: Layout, records: Records, text: [u32], take timed: TimedTrips) -> Times {
+  // A trip has one more turn than it has stretches.
+  var bounds: List<Int> = [0]
+  for at, number in text {
+    if layout.turns[number].is_end() { bounds.push(at + 1 - bounds.size) }
+  }
+
+  var stretches = List.filled(text.size - timed.all.size, Stretch {})
+  parallel.parts(edit stretches, bounds, (trip, edit own) => {
+    turns = text[bounds[trip] + trip..][..own.size + 1]
+    trace_trip(layout, records, turns, timed.all[trip].first, edit own)
+  })
+
+  parallel.sort_by_int(edit stretches, stretch => Int(stretch.number))
+  numbers = Ascending(stretches.map(stretch => stretch.number))
+
+  var street_ends = List<u32>(), longest: u32 = 0
+  for street in 1..layout.streets.bounds.size {
+    (start, end) = (layout.streets.bounds[street - 1], layout.streets.bounds[street])
+    if numbers.rank(layout.stretches_before(start)) < numbers.rank(layout.stretches_before(end)) {
+      street_ends.push(layout.stretches_before(end))
+      longest = max(longest, end - start)
+    }
+  }
+
+  var table_bytes = List<u8>(), seconds = timed.into_seconds()
+  table = reaches.write(edit table_bytes, stretches.map(stretch => stretch.reach), 0, u16(longest))
+  table_bytes.grow_by(reaches.padding, 0)
+  table_bytes.shrink_to_fit()
+  street_ends.shrink_to_fit()
+  seconds.shrink_to_fit()
+  lasts = Packed(stretches.map(stretch => stretch.last))
+  Times { numbers, street_ends, table, table_bytes, lasts, seconds }
+}
+
+// Follows a trip's turns through the records, to find its stretches. Its seconds start at `first`.
+simd fn trace_trip(
+  layout: Layout,
+  records: Records,
+  turns: [u32],
+  first: u32,
+  edit stretches: [Stretch],
+) {
+  var number = layout.firsts[layout.entries.ranks[turns[0]]], end = first
+  for at, edit stretch in stretches {
+    (entry, exit) = (layout.turns[turns[at]], layout.turns[turns[at + 1]])
+    reach = records.position(exit.from)
+    end += u32(reach - records.position(entry.to)) + 1
+    stretch = Stretch { number, last: end - 1, reach }
+    if not exit.is_end() {
+      number = records.first_after_turn(number, exit.from, exit.to)
+    }
+  }
+}
+
+// The timed stretches with ranks from `start` up to `end` that reach a position in their street.
+data Candidates { start: u32, end: u32, position: u8 }
+
+fn Times.candidates(self, records: Records, visits: Visits) -> Candidates {
+  if visits.count == 0 { return Candidates { start: 0, end: 0, position: 0 } }
+
+  // The visits of a route that has no turn start at 0, which takes in the earlier streets.
+  earlier = @street_ends.partition_point(end => end < visits.end)
+  start = if earlier == 0 { visits.start } else { max(visits.start, @street_ends[earlier - 1]) }
+  Candidates {
+    start: @numbers.rank(start),
+    end: @numbers.rank(visits.end),
+    position: records.position(visits.segment),
+  }
+}
+
+fn Times.count_among(self, candidates: Candidates) -> u32 {
+  Candidates { start, end, position } = candidates
+  if start == end or position == 0 { return end - start }
+  @table.drive(@table_bytes, Cars { start, end, count: end - start, position: 0 }, position, 0).1
+}
+
+// How many of the visits are timed.
+pub fn Times.count(self, records: Records, visits: Visits) -> u32 {
+  @count_among(@candidates(records, visits))
+}
+
+// For each timed visit, the time of the `route_size` segments that ended with it, in no order.
+pub simd fn Times.list(self, records: Records, visits: Visits, route_size: Size) -> List<Int> {
+  var found = List<Int>(), waiting: List<Candidates> = [@candidates(records, visits)]
+  while waiting.pop() is some(candidates) {
+    Candidates { start, end, position } = candidates
+    if end - start <= max_scan {
+      for rank in start..end {
+        reach = @table_bytes[rank]
+        if reach < position { continue }
+        after = Int(@lasts.get(rank)) - (reach - position) + 1
+        found.push(@seconds.between(after - route_size, after))
+      }
+    } else if @count_among(candidates) > 0 {
+      // Halving skips the cars that left the street earlier, which may be nearly all of them.
+      middle = start + (end - start) / 2
+      waiting.push(Candidates { ..candidates, start: middle })
+      waiting.push(Candidates { ..candidates, end: middle })
+    }
+  }
+
+  found
+}
