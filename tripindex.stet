@@ -9,6 +9,7 @@ import ./core/building
 import ./core/division { covers, is_enough_or_flagged }
 import ./core/following { find_turns }
 import ./core/network { check_route, connect_alike, is_drivable, is_first_fault, outside }
+import ./core/percentiles { check_percentile }
 import ./core/records { Records, Visits }
 import ./core/routes { Network }
 import ./core/suffixes
@@ -27,6 +28,9 @@ pub type RouteError = network.RouteError
 
 // Why a trip's times can't be used: `wrong_count(segments, times)` or `out_of_range(at)`.
 pub type TimeError = timed.TimeError
+
+// The `percentile` that was asked for isn't from 0 to 100.
+pub type BadPercentile = percentiles.BadPercentile
 
 // The most that the roads, the trips and all of the trips' segments can add up to, since the index
 // numbers them in 32 bits.
@@ -186,6 +190,13 @@ pub fn Passages.timed_count(self) -> Size {
 pub fn Passages.times(self) -> List<Int> {
   all = @index.times else return []
   all.list(@index.records, @visits, @route_size).sorted()
+}
+
+// The shortest of the times that at least `percentile` percent of them don't exceed, or none if no
+// passage is timed. So 0 gives the shortest, and 50 the lower of two middle times.
+pub fn Passages.time_at(self, percentile: Int) -> Int? fails BadPercentile {
+  check_percentile(percentile)
+  percentiles.time_at(@times(), percentile)
 }
 
 // Where a route's passages went next.

@@ -58,3 +58,8 @@ pub fn times(trips: [Trip], route: [u32]) -> List<Int> {
 
   found.sorted()
 }
+
+// Tries every time, without working out a position.
+pub fn time_at(all: [Int], percentile: Int) -> Int? {
+  all.filter(time => 100 * all.count(other => other <= time) >= percentile * all.size).min()
+}
