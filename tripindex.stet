@@ -236,3 +236,47 @@ pub simd fn Passages.next_turns(self) -> NextTurns {
 
   NextTurns { turns, ended }
 }
+
+// A journey's time, piece by piece.
+pub data Estimate {
+  pieces: List<TimedPiece>,
+  // The sum of the pieces' times, or none if one of them has no time. With several pieces, that
+  // only approximates the percentile of the whole journey.
+  total: Int?,
+}
+
+// Like a Piece, but its `count` is of timed passages. It has no `time` if that's 0.
+pub data TimedPiece { start: Size, end: Size, count: Size, is_thin: Bool, time: Int? }
+
+// Divides a route as `divide` does, but counting only timed passages, and gives each piece its time
+// at a percentile. A faulty route is reported before a bad percentile.
+pub fn Index.estimate(self, route: [Segment], min_passages: Int, percentile: Int) -> Estimate
+    fails RouteError | BadPercentile {
+  check_route(@network.links, route)
+  check_percentile(percentile)
+
+  parts = division.divide_by(route.size, min_passages, (start, end) => {
+    @follow_part(route[start..end]).timed_count()
+  })
+
+  pieces = parts.map((Piece { start, end, count, is_thin }) => {
+    time = @follow_part(route[start..end]).time_at(percentile)
+    TimedPiece { start, end, count, is_thin, time }
+  })
+
+  Estimate { pieces, total: total_time(pieces) }
+}
+
+fn Index.follow_part(self, part: [Segment]) -> Passages {
+  from self
+
+  @follow(part) catch _ {
+    panic("a part of a route that can be driven can be driven too")
+  }
+}
+
+fn total_time(pieces: [TimedPiece]) -> Int? {
+  var total = 0
+  for piece in pieces { total += try piece.time }
+  total
+}
