@@ -86,6 +86,17 @@ pub fn City.random_trip(self, edit rng: random.Rng) -> List<Segment> {
   trip
 }
 
+// The seconds that a driver spends on each segment of a trip, which are under four minutes. Each
+// driver has a pace, turning takes longer, and now and then there's a wait at a junction.
+pub fn City.random_seconds(self, trip: [Segment], edit rng: random.Rng) -> List<Int> {
+  pace = rng.between(15, 45)
+  List.filled_by(trip.size, at => {
+    is_turn = at > 0 and @headings[trip[at]] != @headings[trip[at - 1]]
+    wait = if rng.chance(0.2) { rng.below(180) } else { 0 }
+    pace + wait + if is_turn { 10 } else { 0 }
+  })
+}
+
 fn City.random_place(self, edit rng: random.Rng) -> Junction {
   if rng.chance(0.6) { return @hubs[rng.below(@hubs.size)] }
   Junction { x: rng.below(@width), y: rng.below(@width) }
