@@ -45,6 +45,14 @@ pub fn Seconds.shrink_to_fit(edit self) {
   @checkpoints.shrink_to_fit()
 }
 
+// Asks for what `between` will read for a range that starts or ends at a position.
+pub inline fn Seconds.prefetch(self, at: Int) {
+  @checkpoints.prefetch(at / spacing - 1)
+  @bytes.prefetch(at - at % spacing)
+  @bytes.prefetch(at - at % spacing / 2)
+  @bytes.prefetch(at)
+}
+
 // Adds up the seconds from position `start` up to `end`.
 pub inline fn Seconds.between(self, start: Int, end: Int) -> Int {
   require 0 <= start <= end <= @size()

@@ -17,6 +17,9 @@ import ./timed { TimedTrips }
 // The most stretches whose reaches are read one by one, without asking the table whether to.
 const max_scan = 256
 
+// How many passages ahead a loop asks for the seconds that it will read at random.
+const lookahead = 8
+
 // A timed stretch's *rank* is its position in order of number. Nothing here has an item for each
 // road or each untimed stretch, so that a few timed trips take little memory in a large index.
 pub type Times {
@@ -141,15 +144,26 @@ pub fn Times.count(self, records: Records, visits: Visits) -> u32 {
 
 // For each timed visit, the time of the `route_size` segments that ended with it, in no order.
 pub simd fn Times.list(self, records: Records, visits: Visits, route_size: Size) -> List<Int> {
-  var found = List<Int>(), waiting: List<Candidates> = [@candidates(records, visits)]
+  ends = @ends(@candidates(records, visits))
+  List.filled_by(ends.size, at => {
+    if ends.get(at + lookahead) is some(later) {
+      @seconds.prefetch(later - route_size)
+      @seconds.prefetch(later)
+    }
+
+    @seconds.between(ends[at] - route_size, ends[at])
+  })
+}
+
+// For each candidate that reaches the position, where its seconds up to and including that one end.
+inline fn Times.ends(self, all: Candidates) -> List<Int> {
+  var found = List<Int>(), waiting: List<Candidates> = [all]
   while waiting.pop() is some(candidates) {
     Candidates { start, end, position } = candidates
     if end - start <= max_scan {
       for rank in start..end {
         reach = @table_bytes[rank]
-        if reach < position { continue }
-        after = Int(@lasts.get(rank)) - (reach - position) + 1
-        found.push(@seconds.between(after - route_size, after))
+        if reach >= position { found.push(Int(@lasts.get(rank)) - (reach - position) + 1) }
       }
     } else if @count_among(candidates) > 0 {
       // Halving skips the cars that left the street earlier, which may be nearly all of them.
