@@ -1,0 +1,48 @@
+// Fills an index to its very last place with timed laps of a ring, and checks its times. It takes
+// several gigabytes, so the gate leaves it out:
+//
+//     stet build slow/capacity.stet -o tmp/capacity && tmp/capacity
+
+import tripindex { Builder, Full, Road, Segment }
+
+const road_count = 1000
+const room = (1 << 32) - 1 - road_count
+
+// Every trip starts at road 0. The long ones leave room for exactly one shorter one.
+const long_size = 1000 * road_count
+const long_count = room / (long_size + 1)
+const last_size = room % (long_size + 1) - 1
+
+fn main() {
+  route = List.filled_by(long_size, at => u32(at % road_count))
+  var builder =
+    Builder(List.filled_by(road_count, at => Road { from: at, to: (at + 1) % road_count }))
+  var seconds = List.filled_by(long_size, at => at % 200), totals = List<Int>()
+  for trip in 0..long_count {
+    seconds[0] = trip
+    builder.add_timed(route, seconds)
+    totals.push(seconds.sum())
+  }
+
+  seconds[last_size - 1] = 86_400
+  check(not fits(edit builder, route[..last_size + 1], seconds), "one segment too many")
+  check(fits(edit builder, route[..last_size], seconds), "a trip that just fits")
+
+  index = builder.finish()
+  check(index.follow(route).times() == totals, "the long trips' times")
+  check(index.follow(route[last_size - 1..last_size]).time_at(100) == 86_400, "the very last time")
+  check(
+    index.estimate(route[..last_size], 1, 100).total == seconds[..last_size].sum(),
+    "the last trip",
+  )
+  check(index.estimate(route + route, 1, 0).total == 2 * totals[0], "a route longer than any trip")
+}
+
+fn check(holds: Bool, what: Str) {
+  if not holds { panic("wrong: {what}") }
+}
+
+fn fits(edit builder: Builder, trip: [Segment], seconds: [Int]) -> Bool {
+  builder.add_timed(trip, seconds[..trip.size]) catch Full {} { return false }
+  true
+}

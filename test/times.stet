@@ -1,0 +1,165 @@
+// Builds indexes of up to a million trips with times, and checks their answers and their sizes.
+
+import random
+import tripindex { Builder, Index, Road, Segment }
+import ../demo/city { City, Junction }
+
+// An untimed trip has no seconds.
+data Trip { segments: List<Segment>, seconds: List<Int> }
+
+fn main() {
+  for (width, spacing) in [(100, 1), (100, 1000), (13, 1), (13, 3)] { whole_day(width, spacing) }
+  crowded_streets()
+  rare_passage()
+  endless_loop()
+}
+
+fn check(holds: Bool, what: Str) {
+  if not holds { panic("wrong: {what}") }
+}
+
+fn index_of(roads: [Road], trips: [Trip]) -> Index {
+  var builder = Builder(roads.list())
+  for trip in trips {
+    if trip.seconds.is_empty() {
+      builder.add(trip.segments)
+    } else {
+      builder.add_timed(trip.segments, trip.seconds)
+    }
+  }
+
+  builder.finish()
+}
+
+// A million city trips, of which every `spacing`th is timed.
+fn whole_day(width: Int, spacing: Int) {
+  var rng = random.new(8)
+  town = City(width, List.filled_by(40, _ => Junction { x: rng.below(width), y: rng.below(width) }))
+  trips = List.filled_by(1_000_000, at => {
+    segments = town.random_trip(edit rng)
+    seconds = if at % spacing == 0 { segments.map(_ => rng.below(240)) } else { [] }
+    Trip { segments, seconds }
+  })
+
+  var untimed = Builder(town.roads)
+  for trip in trips { untimed.add(trip.segments) }
+  index = index_of(town.roads, trips)
+  added = index.size_in_bytes() - untimed.finish().size_in_bytes()
+  timed_size = trips.sum(trip => trip.seconds.size)
+  check(timed_size <= added <= 3 * timed_size, "at most three bytes for a timed segment")
+
+  for at in 0..trips.size by 100 * spacing {
+    check(index.follow(trips[at].segments).times().has(trips[at].seconds.sum()), "a trip's time")
+  }
+
+  for _ in 0..3 {
+    check_estimate(index, trips, part_of_a_trip(trips, 30, edit rng), 30)
+  }
+}
+
+// So many cars share each street that the table needs its wide form, and a loop brings on the
+// slower sort. Most times take more than a byte.
+fn crowded_streets() {
+  var rng = random.new(9)
+  var trips = List.filled_by(200_000, _ => {
+    var at = rng.below(12)
+    segments = List.filled_by(rng.between(1, 15), _ => {
+      at = (at + if rng.chance(0.2) { rng.below(4) } else { 1 }) % 12
+      u32(at)
+    })
+
+    Trip {
+      segments,
+      seconds: if rng.chance(0.7) { segments.map(_ => rng.below(1000)) } else { [] },
+    }
+  })
+
+  for has_loop in [false, true] {
+    if has_loop {
+      trips.push(Trip { segments: List.filled(5000, 12), seconds: List.filled(5000, 1) })
+    }
+
+    rng.shuffle(edit trips)
+    index = index_of(List.filled(13, Road { from: 0, to: 0 }), trips)
+    for size in [1, 4, 7] { check_every_route(index, trips, size) }
+    for _ in 0..20 {
+      check_estimate(index, trips, part_of_a_trip(trips, 15, edit rng), 1 << rng.below(18))
+    }
+  }
+}
+
+// One car drives further along a street than millions of others. Reading all of those for each of
+// these questions would take many minutes.
+fn rare_passage() {
+  var builder = Builder(List.filled_by(3, at => Road { from: at, to: at + 1 }))
+  for _ in 0..4_000_000 { builder.add_timed([0, 1], [1, 2]) }
+  builder.add_timed([0, 1, 2], [3, 4, 5])
+  index = builder.finish()
+  for _ in 0..300_000 {
+    check(index.estimate([0, 1, 2], 1, 50).total == 12, "a rare passage")
+  }
+}
+
+// A long route has many passages, which mustn't be added up a segment at a time.
+fn endless_loop() {
+  laps = 1_000_000
+  lap: List<Segment> = [0, 1, 2]
+  roads = List.filled_by(3, at => Road { from: at, to: (at + 1) % 3 })
+  index =
+    index_of(roads, [Trip { segments: lap.repeat(laps), seconds: [1, 300, 86_400].repeat(laps) }])
+  half = laps / 2
+  check(
+    index.follow(lap.repeat(half)).times() == List.filled(half + 1, half * 86_701),
+    "passages that overlap",
+  )
+
+  estimate = index.estimate(lap.repeat(2 * laps + 1), 1, 100)
+  check(estimate.pieces.size == 3, "a route longer than any trip")
+  check(estimate.total == (2 * laps + 1) * 86_701, "that route's total")
+}
+
+fn part_of_a_trip(trips: [Trip], max_size: Int, edit rng: random.Rng) -> List<Segment> {
+  trip = trips[rng.below(trips.size)].segments
+  trip[rng.below(trip.size)..].first_items(rng.between(1, max_size)).list()
+}
+
+fn check_estimate(index: Index, trips: [Trip], route: [Segment], min_passages: Int) {
+  for piece in index.estimate(route, min_passages, 100).pieces {
+    times = read_every_trip(trips, route[piece.start..piece.end])
+    check(index.follow(route[piece.start..piece.end]).times() == times, "a piece's times")
+    check(piece.count == times.size and piece.time == times.max(), "a piece's count and time")
+    check(piece.is_thin == (times.size < min_passages), "a piece's flag")
+    if piece.end < route.size {
+      longer = read_every_trip(trips, route[piece.start..piece.end + 1])
+      check(longer.size < min_passages, "a piece is as long as it can be")
+    }
+  }
+}
+
+// Checks the times of every route of this size that has any.
+fn check_every_route(index: Index, trips: [Trip], size: Size) {
+  var all = Map<List<Segment>, List<Int>>()
+  for trip in trips {
+    for at in 0..trip.seconds.size - size + 1 {
+      all.get_or_insert(trip.segments[at..at + size], []).push(trip.seconds[at..at + size].sum())
+    }
+  }
+
+  for route, times in all {
+    passages = index.follow(route)
+    check(passages.timed_count() == times.size and passages.times() == times.sorted(), "the times")
+  }
+}
+
+fn read_every_trip(trips: [Trip], route: [Segment]) -> List<Int> {
+  var times = List<Int>()
+  for trip in trips {
+    for at in 0..trip.seconds.size {
+      if trip.segments[at] == route[0] and trip.segments[at..].starts_with(route) {
+        times.push(trip.seconds[at..at + route.size].sum())
+      }
+    }
+  }
+
+  times.sorted()
+}
