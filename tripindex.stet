@@ -13,7 +13,7 @@ import ./core/percentiles { check_percentile }
 import ./core/records { Records, Visits }
 import ./core/routes { Network }
 import ./core/suffixes
-import ./core/timed { TimedTrips, find_time_fault }
+import ./core/timed { TimedTrips, are_valid_times, find_time_fault, is_first_time_fault }
 import ./core/times { Times }
 import ./core/trips { Trips }
 
@@ -75,6 +75,10 @@ pub fn Builder.add(edit self, trip: [Segment]) fails RouteError | Full {
       and @trips.network.links == links
   }
 
+  claim if succeeds {
+    @trip_count == old @trip_count + 1 and identical(@timed, old @timed)
+  }
+
   if trip.size >= @room {
     check_route(@trips.network.links, trip)
     fail Full {}
@@ -89,6 +93,23 @@ pub fn Builder.add(edit self, trip: [Segment]) fails RouteError | Full {
 // first for its segments, then for its times and then for lack of room, and that changes nothing.
 pub fn Builder.add_timed(edit self, trip: [Segment], seconds: [Int])
     fails RouteError | TimeError | Full {
+  spec links = (old @trips).network.links
+  spec is_valid = is_drivable(links, trip) and are_valid_times(trip.size, seconds)
+  claim succeeds == (is_valid and trip.size < old @room)
+  claim if fails RouteError(fault) { is_first_fault(links, trip, fault) }
+  claim if fails TimeError(fault) {
+    is_drivable(links, trip) and is_first_time_fault(trip.size, seconds, fault)
+  }
+
+  claim if fails Full {} { is_valid }
+  claim if fails { identical(self, old self) }
+  claim if succeeds {
+    @trips.driven == (old @trips).driven + trip + [outside]
+      and @room == old @room - trip.size - 1
+      and @trips.network.links == links
+      and @timed.seconds.all == (old @timed).seconds.all + seconds
+  }
+
   if find_time_fault(trip.size, seconds) is some(fault) {
     check_route(@trips.network.links, trip)
     fail fault

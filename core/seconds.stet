@@ -18,9 +18,29 @@ pub type Seconds {
   // There's one after each `spacing` segments.
   checkpoints: List<Checkpoint> = [],
   total: Int = 0,
+  // Every time that was pushed.
+  pub readonly all: ProofOnly<List<Int>> = proof_only([]),
 }
+  claim @bytes.size == @all.size and every at, time in @all { @bytes[at] == min(time, full_byte) }
+  claim @excesses.size == long_count(@all) and @total == @all.sum()
+  claim every at, time in @all {
+    if time >= full_byte {
+      long_count(@all[..at]) < @excesses.size
+        and @excesses[long_count(@all[..at])] == time - full_byte
+    }
+  }
+  claim @checkpoints.size == @all.size / spacing and every number, checkpoint in @checkpoints {
+    passed = @all[..(number + 1) * spacing]
+    checkpoint.total == passed.sum() and checkpoint.excess_count == long_count(passed)
+  }
 
-pub fn Seconds.new() -> Seconds { Seconds {} }
+spec fn long_count(times: [Int]) -> Int { times.count(time => time >= full_byte) }
+
+pub fn Seconds.new() -> Seconds {
+  claim result.all.size == 0
+
+  Seconds {}
+}
 
 pub fn Seconds.size(self) -> Size { @bytes.size }
 
@@ -30,7 +50,9 @@ pub fn Seconds.size_in_bytes(self) -> Int {
 
 pub inline fn Seconds.push(edit self, time: Int) {
   require 0 <= time <= max_seconds
+  claim @all == old @all + [time]
 
+  @all = proof_only(@all + [time])
   @bytes.push(u8(min(time, full_byte)))
   if time >= full_byte { @excesses.push(u32(time - full_byte)) }
   @total += time
@@ -40,6 +62,8 @@ pub inline fn Seconds.push(edit self, time: Int) {
 }
 
 pub fn Seconds.shrink_to_fit(edit self) {
+  claim @all == old @all
+
   @bytes.shrink_to_fit()
   @excesses.shrink_to_fit()
   @checkpoints.shrink_to_fit()
@@ -56,18 +80,38 @@ pub inline fn Seconds.prefetch(self, at: Int) {
 // Adds up the seconds from position `start` up to `end`.
 pub inline fn Seconds.between(self, start: Int, end: Int) -> Int {
   require 0 <= start <= end <= @size()
+  claim result == @all[start..end].sum()
 
   @before(end) - @before(start)
 }
 
 inline fn Seconds.before(self, end: Int) -> Int {
   require 0 <= end <= @size()
+  claim result == @all[..end].sum()
 
   passed = end / spacing
+  proof @adds_up(passed * spacing, end)
   checkpoint = if passed == 0 { Checkpoint {} } else { @checkpoints[passed - 1] }
   since = @bytes[passed * spacing..end]
   excess_count = checkpoint.excess_count + since.count(byte => byte == full_byte)
   checkpoint.total
     + since.sum(byte => Int(byte))
     + @excesses[checkpoint.excess_count..excess_count].sum(excess => Int(excess))
+}
+
+// A range's times are its bytes plus the excesses that were pushed with them.
+proof fn Seconds.adds_up(self, start: Int, end: Int) {
+  require 0 <= start <= end <= @all.size
+  decreases end - start
+
+  spec first = long_count(@all[..start])
+  spec last = long_count(@all[..end])
+  claim last == first + @bytes[start..end].count(byte => byte == full_byte)
+  claim first <= last <= @excesses.size
+  claim @all[..end].sum()
+    == @all[..start].sum()
+      + @bytes[start..end].sum(byte => Int(byte))
+      + @excesses[first..last].sum(excess => Int(excess))
+
+  if start < end { @adds_up(start, end - 1) }
 }

@@ -15,7 +15,34 @@ TimeError is Shown {
   }
 }
 
+// The limit is written out, so that the claims don't follow a slip in `max_seconds`.
+spec fn are_in_range(seconds: [Int]) -> Bool {
+  every time in seconds { 0 <= time <= 86_400 }
+}
+
+pub spec fn are_valid_times(segment_count: Int, seconds: [Int]) -> Bool {
+  seconds.size == segment_count and are_in_range(seconds)
+}
+
+// The times have that fault, and none that comes before it.
+pub spec fn is_first_time_fault(segment_count: Int, seconds: [Int], fault: TimeError) -> Bool {
+  match fault {
+    :wrong_count(segments, times) =>
+      segments == segment_count and times == seconds.size and times != segments
+    :out_of_range(at) => {
+      seconds.size == segment_count
+        and 0 <= at < seconds.size
+        and are_in_range(seconds[..at])
+        and not (0 <= seconds[at] <= 86_400)
+    }
+  }
+}
+
 pub fn find_time_fault(segment_count: Size, seconds: [Int]) -> TimeError? {
+  claim (result is none) == are_valid_times(segment_count, seconds)
+  claim if result is some(fault) { is_first_time_fault(segment_count, seconds, fault) }
+  claim never panics
+
   if seconds.size != segment_count { return :wrong_count(segment_count, seconds.size) }
   :out_of_range(try seconds.find_where(time => not (0 <= time <= max_seconds)))
 }
@@ -28,6 +55,9 @@ pub type TimedTrips { pub readonly all: List<TimedTrip>, pub readonly seconds: S
 pub fn TimedTrips.new() -> TimedTrips { TimedTrips { all: [], seconds: Seconds() } }
 
 pub fn TimedTrips.add(edit self, number: u32, times: [Int]) {
+  claim @all == old @all + [TimedTrip { number, first: u32((old @seconds).size()) }]
+  claim @seconds.all == (old @seconds).all + times
+
   @all.push(TimedTrip { number, first: u32(@seconds.size()) })
   for time in times { @seconds.push(time) }
 }
