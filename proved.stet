@@ -1,4 +1,5 @@
-// What follows from the claims on `follow` and `divide`, in terms of the trips themselves.
+// What follows from the claims on `follow`, `divide` and `estimate`, in terms of the trips
+// themselves.
 
 import ./core/division { covers }
 import ./tripindex { Index, Piece, Segment }
@@ -60,6 +61,37 @@ pub proof fn divide_is_best(
 
   if index.divide(route, min_passages) returns pieces {
     stays_ahead(trips, route, min_passages, pieces, other, pieces.size)
+  }
+}
+
+// Every part of a route has its true count of timed passages. `trips` are just the timed trips.
+pub spec fn counts_timed_truly(index: Index, trips: [List<Segment>], route: [Segment]) -> Bool {
+  every start in 0..route.size {
+    every end in start + 1..=route.size {
+      index.timed_count_of(route[start..end]) == passages(trips, route[start..end])
+    }
+  }
+}
+
+// The same holds of an estimate's pieces, going by the timed trips.
+pub proof fn estimate_is_best(
+  index: Index,
+  trips: [List<Segment>],
+  route: [Segment],
+  min_passages: Int,
+  percentile: Int,
+  other: [Piece],
+) {
+  require counts_timed_truly(index, trips, route), is_division(trips, route, other, min_passages)
+  claim if index.estimate(route, min_passages, percentile) returns estimate {
+    pieces = estimate.division()
+    is_division(trips, route, pieces, min_passages)
+      and pieces.size <= other.size
+      and every k in 0..pieces.size { pieces[k].end >= other[k].end }
+  }
+
+  if index.estimate(route, min_passages, percentile) returns estimate {
+    stays_ahead(trips, route, min_passages, estimate.division(), other, estimate.pieces.size)
   }
 }
 

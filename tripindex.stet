@@ -9,7 +9,7 @@ import ./core/building
 import ./core/division { covers, is_enough_or_flagged }
 import ./core/following { find_turns }
 import ./core/network { check_route, connect_alike, is_drivable, is_first_fault, outside }
-import ./core/percentiles { check_percentile }
+import ./core/percentiles { check_percentile, is_percentile }
 import ./core/records { Records, Visits }
 import ./core/routes { Network }
 import ./core/suffixes
@@ -209,6 +209,8 @@ pub fn Passages.timed_count(self) -> Size {
 // The seconds that each timed passage took, from the start of the route's first segment to the end
 // of its last, with the shortest first.
 pub fn Passages.times(self) -> List<Int> {
+  claim result.is_sorted()
+
   all = @index.times else return []
   all.list(@index.records, @visits, @route_size).sorted()
 }
@@ -216,6 +218,9 @@ pub fn Passages.times(self) -> List<Int> {
 // The shortest of the times that at least `percentile` percent of them don't exceed, or none if no
 // passage is timed. So 0 gives the shortest, and 50 the lower of two middle times.
 pub fn Passages.time_at(self, percentile: Int) -> Int? fails BadPercentile {
+  claim succeeds == (0 <= percentile <= 100)
+  claim if succeeds { is_percentile(@times(), percentile, result) }
+
   check_percentile(percentile)
   percentiles.time_at(@times(), percentile)
 }
@@ -269,16 +274,62 @@ pub data Estimate {
 // Like a Piece, but its `count` is of timed passages. It has no `time` if that's 0.
 pub data TimedPiece { start: Size, end: Size, count: Size, is_thin: Bool, time: Int? }
 
+// The pieces without their times.
+pub spec fn Estimate.division(self) -> List<Piece> {
+  @pieces.map(piece => Piece {
+    start: piece.start,
+    end: piece.end,
+    count: piece.count,
+    is_thin: piece.is_thin,
+  })
+}
+
+// The `timed_count` of the passages that `follow` gives for a route.
+pub spec fn Index.timed_count_of(self, route: [Segment]) -> Int {
+  if @follow(route) returns passages and passages.timed_count() returns count { return count }
+  0
+}
+
+// As `is_longest`, but counting only timed passages.
+pub spec fn Index.is_longest_timed(
+  self,
+  route: [Segment],
+  piece: Piece,
+  min_passages: Int,
+) -> Bool {
+  piece.start < piece.end <= route.size
+    and piece.count == @timed_count_of(route[piece.start..piece.end])
+    and (piece.is_thin
+      or piece.end == route.size
+      or @timed_count_of(route[piece.start..piece.end + 1]) < min_passages)
+}
+
 // Divides a route as `divide` does, but counting only timed passages, and gives each piece its time
 // at a percentile. A faulty route is reported before a bad percentile.
 pub fn Index.estimate(self, route: [Segment], min_passages: Int, percentile: Int) -> Estimate
     fails RouteError | BadPercentile {
+  claim succeeds == (is_drivable(@network.links, route) and 0 <= percentile <= 100)
+  claim if fails RouteError(fault) { is_first_fault(@network.links, route, fault) }
+  claim if fails BadPercentile { .. } { is_drivable(@network.links, route) }
+  claim if succeeds {
+    covers(result.division(), route.size) and every piece in result.division() {
+      is_enough_or_flagged(piece, min_passages) and @is_longest_timed(route, piece, min_passages)
+    }
+  }
+
+  claim if succeeds {
+    every piece in result.pieces {
+      piece.time == @follow(route[piece.start..piece.end]).time_at(percentile)
+    }
+  }
+
+  claim if succeeds { is_total(result.pieces, result.total) }
+
   check_route(@network.links, route)
   check_percentile(percentile)
 
-  parts = division.divide_by(route.size, min_passages, (start, end) => {
-    @follow_part(route[start..end]).timed_count()
-  })
+  parts =
+    division.divide_by(route.size, min_passages, (start, end) => @count_timed(route[start..end]))
 
   pieces = parts.map((Piece { start, end, count, is_thin }) => {
     time = @follow_part(route[start..end]).time_at(percentile)
@@ -286,6 +337,12 @@ pub fn Index.estimate(self, route: [Segment], min_passages: Int, percentile: Int
   })
 
   Estimate { pieces, total: total_time(pieces) }
+}
+
+fn Index.count_timed(self, part: [Segment]) -> Size {
+  claim result == @timed_count_of(part)
+
+  @follow_part(part).timed_count()
 }
 
 fn Index.follow_part(self, part: [Segment]) -> Passages {
@@ -296,7 +353,16 @@ fn Index.follow_part(self, part: [Segment]) -> Passages {
   }
 }
 
+// There's a total just when every piece has a time, and then it's their sum.
+pub spec fn is_total(pieces: [TimedPiece], total: Int?) -> Bool {
+  sum = total else return any piece in pieces { piece.time is none }
+  (every piece in pieces { piece.time is not none })
+    and sum == pieces.sum(piece => piece.time else 0)
+}
+
 fn total_time(pieces: [TimedPiece]) -> Int? {
+  claim is_total(pieces, result)
+
   var total = 0
   for piece in pieces { total += try piece.time }
   total

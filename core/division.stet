@@ -132,6 +132,13 @@ inline fn longest_piece(
 // given a part's start and end. Each piece takes a few calls for each doubling of its length.
 pub fn divide_by(size: Size, min_passages: Int, count: pure fn(Int, Int) -> Size) -> List<Piece> {
   require size > 0
+  claim covers(result, size)
+  claim every piece in result {
+    is_enough_or_flagged(piece, min_passages)
+      and piece.start < piece.end <= size
+      and piece.count == count(piece.start, piece.end)
+      and (piece.is_thin or piece.end == size or count(piece.start, piece.end + 1) < min_passages)
+  }
 
   if min_passages <= 0 {
     return [Piece { start: 0, end: size, count: count(0, size), is_thin: false }]
@@ -153,6 +160,8 @@ pub fn divide_by(size: Size, min_passages: Int, count: pure fn(Int, Int) -> Size
 // Returns the last end after `start` and up to `size` that's enough, or `start` if none is.
 inline fn furthest(start: Size, size: Size, is_enough: fn(Int) -> Bool) -> Size {
   require start <= size
+  claim start <= result <= size
+  claim (result == start or is_enough(result)) and (result == size or not is_enough(result + 1))
 
   var end = start, step: Size = 1
   while step <= size - end and is_enough(end + step) {
