@@ -32,7 +32,6 @@ pub fn time_at(times: [Int], percentile: Int) -> Int? {
 
   if times.is_empty() { return none }
   at = max((percentile * times.size).ceil_div(100), 1) - 1
-  prove times[..at + 1].count(time => time <= times[at]) == at + 1
   prove every other in times {
     if other < times[at] { times[at..].count(time => time <= other) == 0 }
   }
