@@ -1,6 +1,6 @@
 # tripindex
 
-A compressed index of car trips, as a Stet package. Give it trips as lists of road segments, and it says how many drove an exact route, where they went next, and how to divide a route into well-traveled pieces.
+A compressed index of car trips, as a Stet package. Give it trips as lists of road segments, and it says how many drove an exact route, where they went next, and how to divide a route into well-traveled pieces. Give it their times too, and it estimates how long a journey takes.
 
 Add it to a program with `stet add PATH_TO_THIS_FOLDER dispatch/tripindex`.
 
@@ -16,10 +16,11 @@ fn main() {
     Road { from: 12, to: 14 },  // 3
   ])
 
-  builder.add([0, 1, 2])
-  builder.add([0, 1])
+  // A trip may come with the seconds that it spent on each segment.
+  builder.add_timed([0, 1, 2], [10, 20, 30])
+  builder.add_timed([0, 1], [12, 50])
   builder.add([1, 2])
-  builder.add([1, 3])
+  builder.add_timed([1, 3], [8, 100])
   builder.add([0, 2]) catch e { Console.print("refused: {e}") }
   index = builder.finish()
 
@@ -31,6 +32,15 @@ fn main() {
   for piece in index.divide([0, 1, 3], 2) {
     Console.print("{piece.start}..{piece.end}: count {piece.count}, thin: {piece.is_thin}")
   }
+
+  // The median time of each piece, from pieces that have at least 2 timed passages.
+  estimate = index.estimate([0, 1, 3], 2, 50)
+  for piece in estimate.pieces {
+    time = if piece.time is some(seconds) { "{seconds} s" } else { "no time" }
+    Console.print("{piece.start}..{piece.end}: {time}, thin: {piece.is_thin}")
+  }
+
+  if estimate.total is some(total) { Console.print("about {total} s in all") }
 }
 ```
 ```text
@@ -39,27 +49,39 @@ refused: the segment at position 1 doesn't start where the one before it ends
 1 went on to segment 2
 0..2: count 2, thin: false
 2..3: count 1, thin: true
+0..2: 30 s, thin: false
+2..3: 100 s, thin: true
+about 130 s in all
 ```
 
-The demo simulates 20,000 trips in a small city, and draws a route's pieces on a map:
+**A total of several pieces' percentiles only approximates the journey's own percentile.** The pieces' times may come from different cars, and a car that's slow on one piece needn't be slow on the next.
+
+The demo simulates 20,000 timed trips in a small city, draws a route's pieces on a map, and shows its estimate:
 
     stet build demo/main.stet -o tmp/demo && tmp/demo
 
 ## The calls
-A *passage* is one time that a trip drove every segment of a route consecutively. A trip that drives the route twice makes two.
+A *passage* is one time that a trip drove every segment of a route consecutively. A trip that drives the route twice makes two. A passage is *timed* if its trip is, and its *time* is the sum of that trip's seconds on the route's segments, first and last included.
 
 | Call | What it does |
 |-|-|
 | `Builder(roads)` | Starts an index of a road network. |
 | `builder.add(trip)` | Adds a trip, or refuses it and changes nothing. |
+| `builder.add_timed(trip, seconds)` | Does the same for a trip with the whole seconds that it spent on each segment, from 0 to 86,400. It takes the same room as any other trip, and counts like one. |
 | `builder.finish()` | Compresses the trips into an `Index`, which lives in memory and never changes. |
 | `index.follow(route)` | Finds the route's passages. |
 | `passages.count()` | Says how many there are. |
 | `passages.next_turns()` | Gives the `turns` that they took next, most common first and then by segment, and how many `ended`. |
+| `passages.timed_count()` | Says how many are timed. |
+| `passages.times()` | Gives all of their times, shortest first, repeats included. |
+| `passages.time_at(percentile)` | Gives the shortest time that at least that percentage of them don't exceed, or none if no passage is timed. So 0 gives the shortest, and 50 the lower of two middle times. |
 | `index.divide(route, min_passages)` | Gives the fewest pieces that each have at least that many passages. A segment with too few is a piece of its own, marked `is_thin`. |
-| `index.size_in_bytes()` | Gives the memory that the index's data takes. |
+| `index.estimate(route, min_passages, percentile)` | Divides a route in that way, but counting only timed passages. Gives the `pieces`, each with its `time` at the percentile if it has a timed passage, and their `total`, which is none if a piece has no time. |
+| `index.size_in_bytes()` | Gives the memory that the index's data takes, including the times. |
 
 A trip or a route is refused with a `RouteError` if it's empty, names an unknown segment or is disconnected. U-turns and loops are allowed. The roads, the trips and all of the trips' segments can add up to 2^32 - 1, beyond which `add` fails with `Full`. `Builder` panics if the roads alone are more than that.
+
+`add_timed` fails with the first of these that applies: a `RouteError`, the `TimeError` `wrong_count`, the `TimeError` `out_of_range` with the first such position, and `Full`. A percentile outside 0 to 100 is refused with `BadPercentile`, but a faulty route is reported first.
 
 ## How it works
 Each segment has a record of the turns that were taken from it, as runs of cars that are ordered by the roads that led there (core/records.stet, core/runs.stet). That's a graph form of the Burrows-Wheeler transform. A route's passages are one range of those cars, and each turn narrows it to a range on the next segment.
@@ -68,6 +90,8 @@ Most steps of a trip go straight on, so the index does no work for those:
 - The builder learns *streets*, which are chains of segments that most cars follow (core/streets.stet). It keeps only the turns that leave one, which is about a tenth of a city trip's steps.
 - A car keeps its number all along a street. So a record only has runs for the cars that turned off or ended, and going straight on leaves a range as it is.
 - A street also has a table of how far each car drove along it, which says at once how many of a range are left (core/reaches.stet). It takes two fifths of the index, and makes questions about five times faster. It's left out where trips repeat so much that it would dwarf the runs.
+
+Times are kept apart from the records. Each timed trip's seconds stay in the order that it drove them, in a byte each, with a running total now and then (core/seconds.stet). For each street that the trip drove, a list has the car's number there and where its seconds are (core/times.stet). So a route's range of cars leads straight to its timed passages, and each time is the difference of two totals.
 
 `finish`, and now and then `add`, use all cores. Cars are sorted by their last few turns (core/sorting.stet), or by a slower suffix sort that takes linear time if many trips are alike for dozens of turns (core/transform.stet).
 
@@ -93,14 +117,32 @@ Three kinds of input cost much more than those. bench/odd.stet times an example 
 - **Trips that are alike for very many turns** make the whole index use the slower sort, on one core. One shuttle that circles a block 500 times takes `finish` on a million city trips from 0.14 s to 1.6 s, and doubles its peak memory.
 - **A segment that trips left in very many different ways** has its exits tried one by one, at about 15 ns each. `next_turns` does that for a route that ends there. So do `follow` and `divide` for one that goes straight through, if the street has no table. With 70,000 exits, a call takes about 1 ms.
 
+### What times cost
+An index with no timed trips has the size and the speed above, and counts, next turns and divisions never read the times. bench/times.stet builds a million city trips whose segments each take under four minutes, and asks about routes of up to 20 segments:
+
+| Roads | Trips timed | Add | Finish | Index | Added for each timed segment | Timed count | Times, or a percentile | Estimate |
+|-:|-:|-:|-:|-:|-:|-:|-:|-:|
+| 39,600 | none | 0.21 s | 0.15 s | 20 MB | | | | |
+| 39,600 | a tenth | 0.21 s | 0.25 s | 32 MB | 1.7 bytes | 0.7 µs | 13 µs | 115 µs |
+| 39,600 | all | 0.45 s | 0.9 s | 136 MB | 1.7 bytes | 1.1 µs | 120 µs | 470 µs |
+| 624 | all | 0.11 s | 0.25 s | 27 MB | 2.6 bytes | 0.4 µs | 190 µs | 390 µs |
+
+    stet build bench/times.stet -o tmp/times && tmp/times 1000000 100 1
+
+- Once a route has been followed, each timed passage takes about 0.1 µs, however long the route is. `time_at` finds the times anew on each call, so for many percentiles of a busy route, get `times` once.
+- Timing all of a million trips about doubles the peak memory of the program that builds them.
+- A segment that takes 255 seconds or more adds four more bytes. Times on random walks add about 5 bytes a segment, and the first timed trip adds about 100 bytes besides its segments.
+- `estimate` follows each piece several times, so it pays for a segment with very many exits as often.
+
 ## What's proved, and what's tested
-The proofs cover the way in and the way out, and not the middle. **That `finish` turns the stored trips into the right records is only tested,** and so that a route's count and its next turns are the true ones is only tested too.
+The proofs cover the way in and the way out, and not the middle. **That `finish` turns the stored trips into the right records is only tested,** and so that a route's count, its next turns and its times are the true ones is only tested too.
 
 ### Proved
 These hold for every call that returns.
 
 Adding trips:
 - A trip is accepted exactly when it isn't empty, its segments are known and connected, and there's room. A refused trip leaves the builder as it was.
+- A timed trip is accepted exactly when that holds and it has one time from 0 to 86,400 for each segment. Otherwise it's refused for its first fault, in the order given above, and leaves neither segments nor times. An accepted one's seconds are stored as they were given, after the earlier ones.
 - The builder stores every accepted trip as it was given, in order and apart from the others. They can be read back from its turns, however often it changes its streets.
 - Each trip takes one place of the room for itself and one for each segment, so the roads and the stored turns together never outgrow 32 bits.
 
@@ -118,22 +160,31 @@ Divisions:
 - A piece's count is the one that `follow` gives for it. Unless it's flagged or the last, `follow` gives too few for it with one more segment.
 - If `follow`'s counts are true for the parts of a route, then no division has fewer pieces, and none gets further in as many (proved.stet).
 
-The two packed forms, each by itself:
+Percentiles and estimates:
+- `times` gives the shortest first. `time_at` gives the shortest of those that at least that percentage don't exceed, and none only if there are none. It refuses exactly the percentiles outside 0 to 100.
+- `estimate` refuses exactly the routes that `follow` does and those percentiles, and reports the route first.
+- Its pieces meet all of the rules above for a division, going by `timed_count`.
+- Each piece's time is what `time_at` gives for that piece alone. There's a total exactly when every piece has a time, and it's their sum.
+
+Three packed forms, each by itself:
+- The stored seconds give exactly the sum of any range of those that were added.
 - A set of runs that were in order says exactly how many of its numbers are below any limit.
 - A street's table says exactly how many of a range of its cars reach each segment.
 
-That `finish` gives these two the right data, and that a record leads to the right one, is only tested.
+That `finish` gives these the right data, and that a record or a passage leads to the right part of it, is only tested.
 
 ### Checked at run time
 A call panics if one of these checks fails. Only tests show that none does, even in `add` once a trip has passed its own check.
 - Every segment has exactly one place among the streets, and connects to the one that's straight ahead of it. That's checked each time that streets are chosen, but the list of where each street starts and ends is only tested.
 - A change of streets finds each turn that it needs, and fills exactly the space that it measured.
-- The compressed code's indexes are in range, and its arithmetic doesn't overflow. `stet add` reports about 290 such guards.
+- The compressed code's indexes are in range, and its arithmetic doesn't overflow. `stet add` reports about 340 such guards.
 
 ### Only tested
 - Counts, next turns and the trips that ended agree with a plain version that reads every trip (tests/plain.tests). So do the pieces' counts and their number. The tests try random worlds, and every world of up to two trips of up to three segments on three roads.
+- A route's times are exactly those of its timed passages, each from one car, and `timed_count` is their number. These and estimates are compared with the plain version in random worlds.
 - Both sorts put the cars in order of their whole history.
 - The order in which trips were added changes no answer, nor the index's size.
 - `size_in_bytes` is exactly the memory that a copy of the index takes.
 - test/large.stet checks answers on up to a million trips, including those for every route of a few sizes that was driven.
-- test/capacity.stet fills an index to its last place with laps of a ring, and checks its answers. No test has more than a few million cars on one segment, or an index of more than some tens of megabytes.
+- test/times.stet checks times and estimates on up to a million city trips, that times add at most three bytes a segment there, and that one passage is found quickly among millions of other cars.
+- test/capacity.stet fills an index to its last place with laps of a ring, and checks its answers. slow/capacity.stet does so with times, and takes about 10 GB, so it's run by hand. No other test has an index of more than 140 MB, and none has more than a few million cars on one segment.
