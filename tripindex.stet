@@ -120,6 +120,18 @@ pub fn Builder.add_timed(edit self, trip: [Segment], seconds: [Int])
   @timed.add(number, seconds)
 }
 
+// Adds a trip as `add_timed` does, but any of its times may be none, which leaves it blank. The
+// trip's passages that include a blank segment have no time, and its others are timed as usual.
+pub fn Builder.add_partly_timed(edit self, trip: [Segment], seconds: [Int?])
+    fails RouteError | TimeError | Full {
+  // A trip with only blanks needs no memory for times.
+  if seconds.size == trip.size and seconds.all(time => time is none) { return @add(trip) }
+
+  first = @timed.seconds.size()
+  @add_timed(trip, seconds.map(time => time else 0))
+  @timed.mark_blanks(first, seconds)
+}
+
 pub fn Builder.finish(take self) -> Index {
   claim result.network.links == @trips.network.links
 
@@ -200,10 +212,11 @@ pub type Passages { index: read Index, visits: Visits, route_size: Size }
 
 pub fn Passages.count(self) -> Size { @visits.count }
 
-// How many of the passages were made by trips that have times.
+// How many of the passages are timed, which means that their trip has a time for each of the
+// route's segments. In an index with blanks, this reads each passage.
 pub fn Passages.timed_count(self) -> Size {
   all = @index.times else return 0
-  all.count(@index.records, @visits)
+  all.count(@index.records, @visits, @route_size)
 }
 
 // The seconds that each timed passage took, from the start of the route's first segment to the end

@@ -50,9 +50,14 @@ pub fn find_time_fault(segment_count: Size, seconds: [Int]) -> TimeError? {
 // How many trips of either kind were added before a timed one, and where its seconds start.
 pub data TimedTrip { number: u32, first: u32 }
 
-pub type TimedTrips { pub readonly all: List<TimedTrip>, pub readonly seconds: Seconds }
+pub type TimedTrips {
+  pub readonly all: List<TimedTrip>,
+  pub readonly seconds: Seconds,
+  // The positions among the seconds that were left blank. Each has a 0 there, to keep its place.
+  pub readonly blanks: List<u32>,
+}
 
-pub fn TimedTrips.new() -> TimedTrips { TimedTrips { all: [], seconds: Seconds() } }
+pub fn TimedTrips.new() -> TimedTrips { TimedTrips { all: [], seconds: Seconds(), blanks: [] } }
 
 pub fn TimedTrips.add(edit self, number: u32, times: [Int]) {
   claim @all == old @all + [TimedTrip { number, first: u32((old @seconds).size()) }]
@@ -60,6 +65,13 @@ pub fn TimedTrips.add(edit self, number: u32, times: [Int]) {
 
   @all.push(TimedTrip { number, first: u32(@seconds.size()) })
   for time in times { @seconds.push(time) }
+}
+
+// Notes the blanks among some times, which were stored from position `first` on.
+pub fn TimedTrips.mark_blanks(edit self, first: Size, times: [Int?]) {
+  for at, time in times {
+    if time is none { @blanks.push(u32(first + at)) }
+  }
 }
 
 pub fn TimedTrips.into_seconds(take self) -> Seconds { take @seconds }

@@ -1,12 +1,13 @@
 // Finds the times of a route's passages. The records narrow a route to a range of stretches, and
 // this lists the stretches of timed trips by their numbers, with where each one's seconds are. A
 // passage's time is then the sum of the seconds that lead up to its last segment, so they can only
-// be one car's.
+// be one car's. If one of those was left blank, the passage has no time.
 //
 // The records don't follow single cars, since stretches with the same whole history may be in any
 // order. But no route tells those apart, so here they all have the number of the first of them.
 
 import parallel
+import ./blanks { Blanks }
 import ./layout { Layout }
 import ./packed { Ascending, Packed }
 import ./reaches { Cars, Table }
@@ -32,6 +33,8 @@ pub type Times {
   // For each rank, where the stretch's last segment is among the seconds.
   lasts: Packed,
   seconds: Seconds,
+  // This is none if no time was left blank.
+  blanks: Blanks?,
 }
 
 pub fn Times.size_in_bytes(self) -> Int {
@@ -40,6 +43,7 @@ pub fn Times.size_in_bytes(self) -> Int {
     + @table_bytes.size
     + @lasts.size_in_bytes()
     + @seconds.size_in_bytes()
+    + (@blanks?.size_in_bytes() else 0)
 }
 
 // The turns of the timed trips, without the untimed ones between them.
@@ -85,6 +89,7 @@ pub fn Times.new(layout: Layout, records: Records, text: [u32], take timed: Time
     }
   }
 
+  blanks = if timed.blanks.is_empty() { none } else { Blanks(timed.blanks, timed.seconds.size()) }
   var table_bytes = List<u8>(), seconds = timed.into_seconds()
   table = reaches.write(edit table_bytes, stretches.map(stretch => stretch.reach), 0, u16(longest))
   table_bytes.grow_by(reaches.padding, 0)
@@ -92,7 +97,7 @@ pub fn Times.new(layout: Layout, records: Records, text: [u32], take timed: Time
   street_ends.shrink_to_fit()
   seconds.shrink_to_fit()
   lasts = Packed(stretches.map(stretch => stretch.last))
-  Times { numbers, street_ends, table, table_bytes, lasts, seconds }
+  Times { numbers, street_ends, table, table_bytes, lasts, seconds, blanks }
 }
 
 // Follows a trip's turns through the records, to find its stretches. Its seconds start at `first`.
@@ -137,14 +142,15 @@ fn Times.count_among(self, candidates: Candidates) -> u32 {
   @table.drive(@table_bytes, Cars { start, end, count: end - start, position: 0 }, position, 0).1
 }
 
-// How many of the visits are timed.
-pub fn Times.count(self, records: Records, visits: Visits) -> u32 {
-  @count_among(@candidates(records, visits))
+// How many of the visits are timed on all of the `route_size` segments that ended with them.
+pub fn Times.count(self, records: Records, visits: Visits, route_size: Size) -> Size {
+  candidates = @candidates(records, visits)
+  if @blanks is none { @count_among(candidates) } else { @timed_ends(candidates, route_size).size }
 }
 
 // For each timed visit, the time of the `route_size` segments that ended with it, in no order.
 pub simd fn Times.list(self, records: Records, visits: Visits, route_size: Size) -> List<Int> {
-  ends = @ends(@candidates(records, visits))
+  ends = @timed_ends(@candidates(records, visits), route_size)
   List.filled_by(ends.size, at => {
     if ends.get(at + lookahead) is some(later) {
       @seconds.prefetch(later - route_size)
@@ -153,6 +159,13 @@ pub simd fn Times.list(self, records: Records, visits: Visits, route_size: Size)
 
     @seconds.between(ends[at] - route_size, ends[at])
   })
+}
+
+// Those of the `ends` whose last `route_size` seconds have no blank.
+simd fn Times.timed_ends(self, candidates: Candidates, route_size: Size) -> List<Int> {
+  var ends = @ends(candidates)
+  if @blanks is some(blanks) { ends.retain(end => blanks.is_clear(end - route_size, end)) }
+  ends
 }
 
 // For each candidate that reaches the position, where its seconds up to and including that one end.
