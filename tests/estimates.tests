@@ -59,16 +59,16 @@ test "a faulty route is reported before a bad percentile" {
 }
 
 fn expect_plain_estimates(world: World, edit rng: random.Rng) {
-  trips = world.timed_trips(edit rng)
+  trips = world.timed_trips(each(false, true), edit rng)
   index = timed_index(world.roads, trips)
-  timed = trips.filter(trip => trip.seconds is not none).map(trip => copy trip.segments)
+  timed = plain.timed_parts(trips)
   only_timed = World { ..world, trips: timed }.index()
   for _ in 0..3 {
     route = world.random_route(edit rng)
     (min_passages, percentile) = (rng.between(0, 2 + timed.size / 4), rng.between(0, 100))
     estimate = index.estimate(route, min_passages, percentile)
 
-    // Those are the pieces that an index of just the timed trips would give.
+    // Those are the pieces that an index of just the trips' timed parts would give.
     expected = only_timed.divide(route, min_passages).map(part => {
       times = plain.times(trips, route[part.start..part.end])
       time = plain.time_at(times, percentile)

@@ -36,7 +36,7 @@ test "reversing or shuffling the trips changes nothing" (seed: u32, is_commute: 
 test "shuffling timed and untimed trips changes no time, nor the size" (seed: u32) {
   var rng = random.new(seed)
   world = random_world(edit rng)
-  var trips = world.timed_trips(edit rng)
+  var trips = world.timed_trips(each(false, true), edit rng)
   index = timed_index(world.roads, trips)
   rng.shuffle(edit trips)
   other = timed_index(world.roads, trips)

@@ -29,8 +29,10 @@ expect "{BadPercentile { percentile: 101 }}" == "the percentile 101 isn't from 0
 test "every percentile agrees with trying each time" (seed: u32) {
   var rng = random.new(seed)
   times = List.filled_by(rng.between(1, 25), _ => rng.below(20))
-  index =
-    timed_index(block_roads(), times.map(time => Trip { segments: [0], seconds: [time].list() }))
+  index = timed_index(
+    block_roads(),
+    times.map(time => Trip { segments: [0], seconds: [some(time)].list() }),
+  )
   for percentile in 0..=100 {
     expect index.follow([0]).time_at(percentile) == plain.time_at(times, percentile)
   }

@@ -52,11 +52,27 @@ pub fn times(trips: [Trip], route: [u32]) -> List<Int> {
   for trip in trips {
     seconds = trip.seconds else continue
     for at in 0..trip.segments.size {
-      if trip.segments[at..].starts_with(route) { found.push(seconds[at..at + route.size].sum()) }
+      if not trip.segments[at..].starts_with(route) { continue }
+      known = seconds[at..at + route.size].filter_map(time => time)
+      if known.size == route.size { found.push(known.sum()) }
     }
   }
 
   found.sorted()
+}
+
+// The parts of the trips that have times, cut at each blank. Their passages are the timed ones.
+pub fn timed_parts(trips: [Trip]) -> List<List<u32>> {
+  var parts = List<List<u32>>()
+  for trip in trips {
+    seconds = trip.seconds else continue
+    parts.push([])
+    for at, time in seconds {
+      if time is none { parts.push([]) } else { parts[parts.size - 1].push(trip.segments[at]) }
+    }
+  }
+
+  parts.filter(part => not part.is_empty())
 }
 
 // Tries every time, without working out a position.

@@ -23,7 +23,7 @@ test "an index's size is the memory that a copy of it takes" (seed: u32, is_comm
   index = world.index()
   expect index.size_in_bytes() == bytes_to_copy(index)
 
-  timed = timed_index(world.roads, world.timed_trips(edit rng))
+  timed = timed_index(world.roads, world.timed_trips(each(false, true), edit rng))
   expect timed.size_in_bytes() == bytes_to_copy(timed)
 }
 

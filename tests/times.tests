@@ -70,7 +70,11 @@ test "a time may need more than 32 bits" {
 test "cars that came the same way keep their own times when they part" {
   trips = List.filled_by(12, at => Trip {
     segments: [0, 1, u32(2 + at % 3), u32(at % 2)],
-    seconds: if at % 5 == 0 { none } else { [at, 20 * at, 400 * at, 7000 * at].list() },
+    seconds: if at % 5 == 0 {
+      none
+    } else {
+      [at, 20 * at, 400 * at, 7000 * at].map(time => some(time))
+    },
   })
 
   index = timed_index(loops(5, []).roads, trips)
@@ -83,7 +87,7 @@ test "cars that came the same way keep their own times when they part" {
 }
 
 fn expect_plain_times(world: World, edit rng: random.Rng) {
-  trips = world.timed_trips(edit rng)
+  trips = world.timed_trips(each(false, true), edit rng)
   index = timed_index(world.roads, trips)
   for _ in 0..10 {
     route = world.random_route(edit rng)
@@ -107,7 +111,7 @@ test "times are right on long and busy streets" (seed: u32, is_repeated: Bool) {
 test "the few cars that drove on are found among the many that stopped" {
   trips = List.filled_by(3000, at => {
     segments: List<u32> = if at % 700 == 0 { [0, 1, 2] } else { [0, 1] }
-    Trip { segments, seconds: segments.map(segment => at + segment) }
+    Trip { segments, seconds: segments.map(segment => some(at + segment)) }
   })
 
   index = timed_index(block_roads(), trips)

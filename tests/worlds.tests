@@ -72,25 +72,29 @@ pub fn block_roads() -> List<Road> {
   [(10, 11), (11, 12), (12, 13), (12, 14), (13, 10)].map(((from, to)) => Road { from, to })
 }
 
-pub data Trip { segments: List<Segment>, seconds: List<Int>? }
+pub data Trip { segments: List<Segment>, seconds: List<Int?>? }
 
-// Gives times to none of the trips, a few, about half or all.
-pub fn World.timed_trips(self, edit rng: random.Rng) -> List<Trip> {
+// Gives times to none of the trips, a few, about half or all. If `has_blanks`, some share of those
+// times are left blank.
+pub fn World.timed_trips(self, has_blanks: Bool, edit rng: random.Rng) -> List<Trip> {
+  blank_share = if has_blanks { [0.03, 0.1, 0.3, 0.9][rng.below(4)] } else { 0.0 }
   share = [0.0, 0.05, 0.5, 0.5, 1.0, 1.0][rng.below(6)]
   longest = [2, 239, 300, 86_400][rng.below(4)]
   @trips.map(segments => {
     if not rng.chance(share) { return Trip { segments, seconds: none } }
-    Trip { segments, seconds: segments.map(_ => rng.between(0, longest)) }
+    seconds =
+      segments.map(_ => if rng.chance(blank_share) { none } else { rng.between(0, longest) })
+    Trip { segments, seconds }
   })
 }
 
 pub fn timed_index(roads: [Road], trips: [Trip]) -> Index {
   var builder = Builder(roads.list())
   for trip in trips {
-    if trip.seconds is some(seconds) {
-      builder.add_timed(trip.segments, seconds)
-    } else {
-      builder.add(trip.segments)
+    match trip.seconds {
+      none => builder.add(trip.segments)
+      some(seconds) if seconds.has(none) => builder.add_partly_timed(trip.segments, seconds)
+      some(seconds) => builder.add_timed(trip.segments, seconds.filter_map(time => time))
     }
   }
 
