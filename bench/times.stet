@@ -1,5 +1,6 @@
 // Measures what times cost in a simulated city. The arguments are the number of trips, the city's
-// width, and how many trips there are for each timed one.
+// width, how many trips there are for each timed one, and optionally how many times there are for
+// each blank one.
 
 import random
 import tripindex { Builder, Index, Segment }
@@ -9,8 +10,9 @@ const query_count = 20_000
 const route_size = 20
 
 fn main() -> u8 {
-  [trip_count, width, spacing] = Env.args().filter_map(arg => arg.to_int()) else return usage()
-  if trip_count < 1 or width < 2 or spacing < 1 { return usage() }
+  numbers = Env.args().filter_map(arg => arg.to_int())
+  [trip_count, width, spacing, ..] = numbers else return usage()
+  if trip_count < 1 or width < 2 or numbers[2..].any(number => number < 1) { return usage() }
 
   var rng = random.new(1)
   town = City(width, List.filled_by(40, _ => Junction { x: rng.below(width), y: rng.below(width) }))
@@ -19,11 +21,29 @@ fn main() -> u8 {
     town.random_seconds(trips[at * spacing], edit rng)
   })
 
-  untimed = build("without times", town, trips, [], spacing)
-  index = build("with times", town, trips, seconds, spacing)
+  untimed = build("without times", town, trips, (edit builder, at) => builder.add(trips[at]))
+  index = if numbers.get(3) is some(blank_spacing) {
+    var stops = random.new(2)
+    blanked = seconds.map(times => {
+      times.map(time => if stops.below(blank_spacing) == 0 { none } else { time })
+    })
+
+    build("with blanks", town, trips, (edit builder, at) => {
+      if at % spacing != 0 { return builder.add(trips[at]) }
+      builder.add_partly_timed(trips[at], blanked[at / spacing])
+    })
+  } else {
+    build("with times", town, trips, (edit builder, at) => {
+      if at % spacing != 0 { return builder.add(trips[at]) }
+      builder.add_timed(trips[at], seconds[at / spacing])
+    })
+  }
+
   timed_size = seconds.sum(times => times.size)
   added = F64(index.size_in_bytes() - untimed.size_in_bytes()) / F64(timed_size)
-  Console.print("times add {added.to_fixed(2)} bytes for each of {timed_size} timed segments")
+  Console.print(
+    "times add {added.to_fixed(2)} bytes for each of {timed_size} segments of timed trips"
+  )
 
   routes = List.filled_by(query_count, _ => {
     trip = trips[rng.below(trips.size)]
@@ -40,27 +60,20 @@ fn main() -> u8 {
 
 fn usage() -> u8 {
   Log.line("give the number of trips, the width and the trips for each timed one: 1000000 100 1")
+  Log.line("a fourth number, such as 30, leaves one time in that many blank")
   2
 }
 
-// Every `spacing`th trip takes the next of the `seconds`, while there are any.
-fn build(
+// `add` adds the trip that has some position.
+fn build<E>(
   name: Str,
   town: City,
   trips: [List<Segment>],
-  seconds: [List<Int>],
-  spacing: Int,
-) -> Index {
+  add: fn(edit Builder, Int) fails E,
+) -> Index fails E {
   start = Clock.monotonic()
   var builder = Builder(town.roads)
-  for at, trip in trips {
-    if at % spacing == 0 and seconds.get(at / spacing) is some(times) {
-      builder.add_timed(trip, times)
-    } else {
-      builder.add(trip)
-    }
-  }
-
+  for at in 0..trips.size { add(edit builder, at) }
   added = Clock.monotonic()
   index = builder.finish()
   Console.print(
