@@ -214,9 +214,12 @@ pub fn Passages.count(self) -> Size { @visits.count }
 
 // How many of the passages are timed, which means that their trip has a time for each of the
 // route's segments. In an index with blanks, this reads each passage.
-pub fn Passages.timed_count(self) -> Size {
+pub fn Passages.timed_count(self) -> Size { @count_timed(Int.max_value()) }
+
+// The count may stop short once it has reached `enough`.
+fn Passages.count_timed(self, enough: Int) -> Size {
   all = @index.times else return 0
-  all.count(@index.records, @visits, @route_size)
+  all.count(@index.records, @visits, @route_size, enough)
 }
 
 // The seconds that each timed passage took, from the start of the route's first segment to the end
@@ -341,8 +344,12 @@ pub fn Index.estimate(self, route: [Segment], min_passages: Int, percentile: Int
   check_route(@network.links, route)
   check_percentile(percentile)
 
-  parts =
-    division.divide_by(route.size, min_passages, (start, end) => @count_timed(route[start..end]))
+  parts = division.divide_by(
+    route.size,
+    min_passages,
+    (start, end) => @count_timed(route[start..end]),
+    (start, end) => @has_enough_timed(route[start..end], min_passages),
+  )
 
   pieces = parts.map((Piece { start, end, count, is_thin }) => {
     time = @follow_part(route[start..end]).time_at(percentile)
@@ -356,6 +363,12 @@ fn Index.count_timed(self, part: [Segment]) -> Size {
   claim result == @timed_count_of(part)
 
   @follow_part(part).timed_count()
+}
+
+fn Index.has_enough_timed(self, part: [Segment], min_passages: Int) -> Bool {
+  claim result == (@timed_count_of(part) >= min_passages)
+
+  @follow_part(part).count_timed(min_passages) >= min_passages
 }
 
 fn Index.follow_part(self, part: [Segment]) -> Passages {

@@ -129,8 +129,14 @@ inline fn longest_piece(
 }
 
 // Divides a route of `size` segments by the same rules as `divide`, but going by `count`, which is
-// given a part's start and end. Each piece takes a few calls for each doubling of its length.
-pub fn divide_by(size: Size, min_passages: Int, count: pure fn(Int, Int) -> Size) -> List<Piece> {
+// given a part's start and end. It's called once for each piece. `has_enough` says more cheaply
+// whether it would reach the minimum, and is called a few times for each doubling of a piece.
+pub fn divide_by(
+  size: Size,
+  min_passages: Int,
+  count: pure fn(Int, Int) -> Size,
+  has_enough: pure fn(Int, Int) -> Bool,
+) -> List<Piece> {
   require size > 0
   claim covers(result, size)
   claim every piece in result {
@@ -148,7 +154,7 @@ pub fn divide_by(size: Size, min_passages: Int, count: pure fn(Int, Int) -> Size
   while start < size {
     decreases size - start
 
-    reached = furthest(start, size, end => count(start, end) >= min_passages)
+    reached = furthest(start, size, end => has_enough(start, end))
     end = max(reached, start + 1)
     pieces.push(Piece { start, end, count: count(start, end), is_thin: reached == start })
     start = end

@@ -123,6 +123,11 @@ simd fn trace_trip(
 // The timed stretches with ranks from `start` up to `end` that reach a position in their street.
 data Candidates { start: u32, end: u32, position: u8 }
 
+// Each batch is larger than all of those before it, so there are few.
+fn Candidates.batch_from(self, start: u32) -> Candidates {
+  Candidates { ..self, start, end: u32(min(2 * Int(start) - @start + max_scan, @end)) }
+}
+
 fn Times.candidates(self, records: Records, visits: Visits) -> Candidates {
   if visits.count == 0 { return Candidates { start: 0, end: 0, position: 0 } }
 
@@ -142,10 +147,20 @@ fn Times.count_among(self, candidates: Candidates) -> u32 {
   @table.drive(@table_bytes, Cars { start, end, count: end - start, position: 0 }, position, 0).1
 }
 
-// How many of the visits are timed on all of the `route_size` segments that ended with them.
-pub fn Times.count(self, records: Records, visits: Visits, route_size: Size) -> Size {
-  candidates = @candidates(records, visits)
-  if @blanks is none { @count_among(candidates) } else { @timed_ends(candidates, route_size).size }
+// How many of the visits are timed on all of the `route_size` segments that ended with them. With
+// blanks they have to be read, so the count may stop short once it has reached `enough`.
+pub fn Times.count(self, records: Records, visits: Visits, route_size: Size, enough: Int) -> Size {
+  all = @candidates(records, visits)
+  if @blanks is none { return @count_among(all) }
+
+  var count: Size = 0, start = all.start
+  while start < all.end and count < enough {
+    batch = all.batch_from(start)
+    count += @timed_ends(batch, route_size).size
+    start = batch.end
+  }
+
+  count
 }
 
 // For each timed visit, the time of the `route_size` segments that ended with it, in no order.

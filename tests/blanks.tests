@@ -98,3 +98,19 @@ test "a trip with only blanks takes the memory of an untimed one, and with none 
   usual.add_timed([0, 1], [0, 7])
   expect partly.finish().size_in_bytes() == usual.finish().size_in_bytes()
 }
+
+test "a piece holds together with exactly the minimum, however many passages have a blank" {
+  var builder = Builder(block_roads())
+  for at in 0..3000 {
+    builder.add_partly_timed([0, 1], [at, if at % 3 == 0 { 1 } else { none }])
+  }
+
+  index = builder.finish()
+  expect index.follow([0]).timed_count() == 3000 and index.follow([0, 1]).timed_count() == 1000
+  expect index.estimate([0, 1], each(1, 86, 1000), 0).pieces
+    == [TimedPiece { start: 0, end: 2, count: 1000, is_thin: false, time: 1 }]
+  expect index.estimate([0, 1], 1001, 0).pieces == [
+    TimedPiece { start: 0, end: 1, count: 3000, is_thin: false, time: 0 },
+    TimedPiece { start: 1, end: 2, count: 1000, is_thin: true, time: 1 },
+  ]
+}
