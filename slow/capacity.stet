@@ -14,6 +14,11 @@ const long_count = room / (long_size + 1)
 const last_size = room % (long_size + 1) - 1
 
 fn main() {
+  for has_blank in [false, true] { fill(has_blank) }
+}
+
+// If `has_blank`, the very last time but one is left blank.
+fn fill(has_blank: Bool) {
   route = List.filled_by(long_size, at => u32(at % road_count))
   var builder =
     Builder(List.filled_by(road_count, at => Road { from: at, to: (at + 1) % road_count }))
@@ -25,16 +30,20 @@ fn main() {
   }
 
   seconds[last_size - 1] = 86_400
-  check(not fits(edit builder, route[..last_size + 1], seconds), "one segment too many")
-  check(fits(edit builder, route[..last_size], seconds), "a trip that just fits")
+  check(not fits(edit builder, route[..last_size + 1], seconds, has_blank), "one segment too many")
+  check(fits(edit builder, route[..last_size], seconds, has_blank), "a trip that just fits")
 
   index = builder.finish()
   check(index.follow(route).times() == totals, "the long trips' times")
   check(index.follow(route[last_size - 1..last_size]).time_at(100) == 86_400, "the very last time")
+  timed_size = if has_blank { last_size - 2 } else { last_size }
   check(
-    index.estimate(route[..last_size], 1, 100).total == seconds[..last_size].sum(),
+    index.estimate(route[..timed_size], 1, 100).total == seconds[..timed_size].sum(),
     "the last trip",
   )
+
+  last_two = index.follow(route[last_size - 2..last_size])
+  check(last_two.timed_count() == last_two.count() - Int(has_blank), "the passage with the blank")
   check(index.estimate(route + route, 1, 0).total == 2 * totals[0], "a route longer than any trip")
 }
 
@@ -42,7 +51,13 @@ fn check(holds: Bool, what: Str) {
   if not holds { panic("wrong: {what}") }
 }
 
-fn fits(edit builder: Builder, trip: [Segment], seconds: [Int]) -> Bool {
-  builder.add_timed(trip, seconds[..trip.size]) catch Full {} { return false }
+fn fits(edit builder: Builder, trip: [Segment], seconds: [Int], has_blank: Bool) -> Bool {
+  if has_blank {
+    partial = List.filled_by(trip.size, at => if at == trip.size - 2 { none } else { seconds[at] })
+    builder.add_partly_timed(trip, partial) catch Full {} { return false }
+  } else {
+    builder.add_timed(trip, seconds[..trip.size]) catch Full {} { return false }
+  }
+
   true
 }

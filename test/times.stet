@@ -4,14 +4,24 @@ import random
 import tripindex { Builder, Index, Road, Segment }
 import ../demo/city { City, Junction }
 
-// An untimed trip has no seconds.
-data Trip { segments: List<Segment>, seconds: List<Int> }
+// An untimed trip has no seconds. `blanks` are the positions of those that it leaves blank.
+data Trip { segments: List<Segment>, seconds: List<Int>, blanks: List<Int> = [] }
+
+// The time of the trip's passage from position `start` up to `end`.
+fn Trip.time(self, start: Int, end: Int) -> Int? {
+  if @blanks.any(at => start <= at < end) { none } else { @seconds[start..end].sum() }
+}
 
 fn main() {
   for (width, spacing) in [(100, 1), (100, 1000), (13, 1), (13, 3)] { whole_day(width, spacing) }
-  crowded_streets()
-  rare_passage()
+  for width in [100, 13] { delivery_day(width) }
+  for has_blanks in [false, true] {
+    crowded_streets(has_blanks)
+    rare_passage(has_blanks)
+  }
+
   endless_loop()
+  loop_with_a_stop()
 }
 
 fn check(holds: Bool, what: Str) {
@@ -23,31 +33,33 @@ fn index_of(roads: [Road], trips: [Trip]) -> Index {
   for trip in trips {
     if trip.seconds.is_empty() {
       builder.add(trip.segments)
-    } else {
+    } else if trip.blanks.is_empty() {
       builder.add_timed(trip.segments, trip.seconds)
+    } else {
+      var seconds = trip.seconds.map(time => some(time))
+      for at in trip.blanks { seconds[at] = none }
+      builder.add_partly_timed(trip.segments, seconds)
     }
   }
 
   builder.finish()
 }
 
+// Leaves one time in thirty blank.
+fn add_stops(edit trips: [Trip], edit rng: random.Rng) {
+  for edit trip in trips {
+    for at in 0..trip.seconds.size {
+      if rng.below(30) == 0 { trip.blanks.push(at) }
+    }
+  }
+}
+
 // A million city trips, of which every `spacing`th is timed.
 fn whole_day(width: Int, spacing: Int) {
   var rng = random.new(8)
-  town = City(width, List.filled_by(40, _ => Junction { x: rng.below(width), y: rng.below(width) }))
-  trips = List.filled_by(1_000_000, at => {
-    segments = town.random_trip(edit rng)
-    seconds = if at % spacing == 0 { segments.map(_ => rng.below(240)) } else { [] }
-    Trip { segments, seconds }
-  })
-
-  var untimed = Builder(town.roads)
-  for trip in trips { untimed.add(trip.segments) }
-  index = index_of(town.roads, trips)
-  added = index.size_in_bytes() - untimed.finish().size_in_bytes()
-  timed_size = trips.sum(trip => trip.seconds.size)
-  check(timed_size <= added <= 3 * timed_size, "at most three bytes for a timed segment")
-
+  (roads, trips) = city_trips(width, spacing, edit rng)
+  index = index_of(roads, trips)
+  check_size(index, roads, trips)
   for at in 0..trips.size by 100 * spacing {
     check(index.follow(trips[at].segments).times().has(trips[at].seconds.sum()), "a trip's time")
   }
@@ -57,9 +69,54 @@ fn whole_day(width: Int, spacing: Int) {
   }
 }
 
+// A million timed city trips, with one time in thirty blank.
+fn delivery_day(width: Int) {
+  var rng = random.new(10)
+  var (roads, trips) = city_trips(width, 1, edit rng)
+  add_stops(edit trips, edit rng)
+  index = index_of(roads, trips)
+  check_size(index, roads, trips)
+
+  for at in 0..trips.size by 500 {
+    trip = trips[at]
+    var start = 0
+    for end in trip.blanks + [trip.segments.size] {
+      if start < end {
+        times = index.follow(trip.segments[start..end]).times()
+        check(times.has(trip.seconds[start..end].sum()), "the time between two stops")
+      }
+
+      start = end + 1
+    }
+  }
+
+  for _ in 0..3 {
+    check_estimate(index, trips, part_of_a_trip(trips, 30, edit rng), 30)
+  }
+}
+
+fn city_trips(width: Int, spacing: Int, edit rng: random.Rng) -> (List<Road>, List<Trip>) {
+  town = City(width, List.filled_by(40, _ => Junction { x: rng.below(width), y: rng.below(width) }))
+  trips = List.filled_by(1_000_000, at => {
+    segments = town.random_trip(edit rng)
+    seconds = if at % spacing == 0 { segments.map(_ => rng.below(240)) } else { [] }
+    Trip { segments, seconds }
+  })
+
+  (town.roads, trips)
+}
+
+fn check_size(index: Index, roads: [Road], trips: [Trip]) {
+  var untimed = Builder(roads.list())
+  for trip in trips { untimed.add(trip.segments) }
+  added = index.size_in_bytes() - untimed.finish().size_in_bytes()
+  timed_size = trips.sum(trip => trip.seconds.size - trip.blanks.size)
+  check(timed_size <= added <= 3 * timed_size, "at most three bytes for a timed segment")
+}
+
 // So many cars share each street that the table needs its wide form, and a loop brings on the
 // slower sort. Most times take more than a byte.
-fn crowded_streets() {
+fn crowded_streets(has_blanks: Bool) {
   var rng = random.new(9)
   var trips = List.filled_by(200_000, _ => {
     var at = rng.below(12)
@@ -74,6 +131,7 @@ fn crowded_streets() {
     }
   })
 
+  if has_blanks { add_stops(edit trips, edit rng) }
   for has_loop in [false, true] {
     if has_loop {
       trips.push(Trip { segments: List.filled(5000, 12), seconds: List.filled(5000, 1) })
@@ -90,9 +148,16 @@ fn crowded_streets() {
 
 // One car drives further along a street than millions of others. Reading all of those for each of
 // these questions would take many minutes.
-fn rare_passage() {
+fn rare_passage(has_blanks: Bool) {
   var builder = Builder(List.filled_by(3, at => Road { from: at, to: at + 1 }))
-  for _ in 0..4_000_000 { builder.add_timed([0, 1], [1, 2]) }
+  for at in 0..4_000_000 {
+    if has_blanks and at % 15 == 0 {
+      builder.add_partly_timed([0, 1], [1, none])
+    } else {
+      builder.add_timed([0, 1], [1, 2])
+    }
+  }
+
   builder.add_timed([0, 1, 2], [3, 4, 5])
   index = builder.finish()
   for _ in 0..300_000 {
@@ -118,6 +183,33 @@ fn endless_loop() {
   check(estimate.total == (2 * laps + 1) * 86_701, "that route's total")
 }
 
+// Nor must they be searched for a blank a segment at a time.
+fn loop_with_a_stop() {
+  laps = 1_000_000
+  lap: List<Segment> = [0, 1, 2]
+  roads = List.filled_by(3, at => Road { from: at, to: (at + 1) % 3 })
+  trip = Trip {
+    segments: lap.repeat(laps),
+    seconds: [1, 300, 86_400].repeat(laps),
+    blanks: [3 * 400_000 + 1],
+  }
+
+  index = index_of(roads, [trip])
+
+  // There are 400,000 whole laps before the stop, and 599,999 after it.
+  check(
+    index.follow(lap.repeat(300_000)).times() == List.filled(100_001 + 300_000, 300_000 * 86_701),
+    "passages on either side of a stop",
+  )
+
+  estimate = index.estimate(trip.segments, 1, 100)
+  check(
+    estimate.pieces.map(piece => Int(piece.end)) == [3 * 599_999, 3 * laps],
+    "pieces that avoid a stop",
+  )
+  check(estimate.total == laps * 86_701, "those pieces' total")
+}
+
 fn part_of_a_trip(trips: [Trip], max_size: Int, edit rng: random.Rng) -> List<Segment> {
   trip = trips[rng.below(trips.size)].segments
   trip[rng.below(trip.size)..].first_items(rng.between(1, max_size)).list()
@@ -136,12 +228,13 @@ fn check_estimate(index: Index, trips: [Trip], route: [Segment], min_passages: I
   }
 }
 
-// Checks the times of every route of this size that has any.
+// Checks the times of every route of this size that a trip with times drove.
 fn check_every_route(index: Index, trips: [Trip], size: Size) {
   var all = Map<List<Segment>, List<Int>>()
   for trip in trips {
     for at in 0..trip.seconds.size - size + 1 {
-      all.get_or_insert(trip.segments[at..at + size], []).push(trip.seconds[at..at + size].sum())
+      edit times = all.get_or_insert(trip.segments[at..at + size], [])
+      if trip.time(at, at + size) is some(time) { times.push(time) }
     }
   }
 
@@ -156,7 +249,7 @@ fn read_every_trip(trips: [Trip], route: [Segment]) -> List<Int> {
   for trip in trips {
     for at in 0..trip.seconds.size {
       if trip.segments[at] == route[0] and trip.segments[at..].starts_with(route) {
-        times.push(trip.seconds[at..at + route.size].sum())
+        times.push(trip.time(at, at + route.size) else continue)
       }
     }
   }
