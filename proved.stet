@@ -64,7 +64,8 @@ pub proof fn divide_is_best(
   }
 }
 
-// Every part of a route has its true count of timed passages. `trips` are just the timed trips.
+// Every part of a route has its true count of timed passages. `trips` are just the timed trips,
+// cut into the parts between their blanks.
 pub spec fn counts_timed_truly(index: Index, trips: [List<Segment>], route: [Segment]) -> Bool {
   every start in 0..route.size {
     every end in start + 1..=route.size {

@@ -13,7 +13,9 @@ import ./core/percentiles { check_percentile, is_percentile }
 import ./core/records { Records, Visits }
 import ./core/routes { Network }
 import ./core/suffixes
-import ./core/timed { TimedTrips, are_valid_times, find_time_fault, is_first_time_fault }
+import ./core/timed {
+  TimedTrips, are_valid_times, blank_positions, find_time_fault, is_first_time_fault,
+}
 import ./core/times { Times }
 import ./core/trips { Trips }
 
@@ -108,6 +110,7 @@ pub fn Builder.add_timed(edit self, trip: [Segment], seconds: [Int])
       and @room == old @room - trip.size - 1
       and @trips.network.links == links
       and @timed.seconds.all == (old @timed).seconds.all + seconds
+      and @timed.blanks == (old @timed).blanks
   }
 
   if find_time_fault(trip.size, seconds) is some(fault) {
@@ -124,6 +127,35 @@ pub fn Builder.add_timed(edit self, trip: [Segment], seconds: [Int])
 // trip's passages that include a blank segment have no time, and its others are timed as usual.
 pub fn Builder.add_partly_timed(edit self, trip: [Segment], seconds: [Int?])
     fails RouteError | TimeError | Full {
+  // A blank keeps its place in the list, and like a 0, is never at fault.
+  spec filled = seconds.map(time => time else 0)
+  spec links = (old @trips).network.links
+  spec is_valid = is_drivable(links, trip) and are_valid_times(trip.size, filled)
+  claim succeeds == (is_valid and trip.size < old @room)
+  claim if fails RouteError(fault) { is_first_fault(links, trip, fault) }
+  claim if fails TimeError(fault) {
+    is_drivable(links, trip) and is_first_time_fault(trip.size, filled, fault)
+  }
+
+  claim if fails Full {} { is_valid }
+  claim if fails { identical(self, old self) }
+  claim if succeeds {
+    @trips.driven == (old @trips).driven + trip + [outside]
+      and @room == old @room - trip.size - 1
+      and @trips.network.links == links
+  }
+
+  // Every time is kept, and just the blanks are marked, so no other time is lost to them.
+  spec earlier = old @timed
+  claim if succeeds {
+    if seconds.all(time => time is none) {
+      identical(@timed, earlier)
+    } else {
+      @timed.seconds.all == earlier.seconds.all + filled
+        and @timed.blanks == earlier.blanks + blank_positions(earlier.seconds.all.size, seconds)
+    }
+  }
+
   // A trip with only blanks needs no memory for times.
   if seconds.size == trip.size and seconds.all(time => time is none) { return @add(trip) }
 
@@ -214,10 +246,21 @@ pub fn Passages.count(self) -> Size { @visits.count }
 
 // How many of the passages are timed, which means that their trip has a time for each of the
 // route's segments. In an index with blanks, this reads each passage.
-pub fn Passages.timed_count(self) -> Size { @count_timed(Int.max_value()) }
+pub fn Passages.timed_count(self) -> Size {
+  claim result == @full_timed_count()
+
+  @count_timed(Int.max_value())
+}
+
+pub spec fn Passages.full_timed_count(self) -> Int {
+  all = @index.times else return 0
+  all.full_count(@index.records, @visits, @route_size)
+}
 
 // The count may stop short once it has reached `enough`.
 fn Passages.count_timed(self, enough: Int) -> Size {
+  claim min(enough, @full_timed_count()) <= result <= @full_timed_count()
+
   all = @index.times else return 0
   all.count(@index.records, @visits, @route_size, enough)
 }
@@ -302,7 +345,7 @@ pub spec fn Estimate.division(self) -> List<Piece> {
 
 // The `timed_count` of the passages that `follow` gives for a route.
 pub spec fn Index.timed_count_of(self, route: [Segment]) -> Int {
-  if @follow(route) returns passages and passages.timed_count() returns count { return count }
+  if @follow(route) returns passages { return passages.full_timed_count() }
   0
 }
 
@@ -344,19 +387,66 @@ pub fn Index.estimate(self, route: [Segment], min_passages: Int, percentile: Int
   check_route(@network.links, route)
   check_percentile(percentile)
 
-  parts = division.divide_by(
-    route.size,
-    min_passages,
-    (start, end) => @count_timed(route[start..end]),
-    (start, end) => @has_enough_timed(route[start..end], min_passages),
-  )
-
+  parts = @divide_timed(route, min_passages)
   pieces = parts.map((Piece { start, end, count, is_thin }) => {
     time = @follow_part(route[start..end]).time_at(percentile)
     TimedPiece { start, end, count, is_thin, time }
   })
 
   Estimate { pieces, total: total_time(pieces) }
+}
+
+fn Index.divide_timed(self, route: [Segment], min_passages: Int) -> List<Piece> {
+  require route.size > 0
+  claim covers(result, route.size)
+  claim every piece in result {
+    is_enough_or_flagged(piece, min_passages) and @is_longest_timed(route, piece, min_passages)
+  }
+
+  if min_passages <= 0 {
+    return [Piece { start: 0, end: route.size, count: @count_timed(route), is_thin: false }]
+  }
+
+  var pieces = List<Piece>(), start: Size = 0
+  while start < route.size {
+    decreases route.size - start
+
+    reached = @furthest_timed(route, start, min_passages)
+    end = max(reached, start + 1)
+    pieces.push(Piece {
+      start,
+      end,
+      count: @count_timed(route[start..end]),
+      is_thin: reached == start,
+    })
+
+    start = end
+  }
+
+  pieces
+}
+
+// Returns the end of the longest part from `start` that has enough timed passages, or `start` if
+// none has. That takes a few counts for each doubling of its length.
+fn Index.furthest_timed(self, route: [Segment], start: Size, min_passages: Int) -> Size {
+  require start <= route.size
+  claim start <= result <= route.size
+  claim result == start or @timed_count_of(route[start..result]) >= min_passages
+  claim result == route.size or @timed_count_of(route[start..result + 1]) < min_passages
+
+  var end = start, too_far = route.size + 1
+  while end + 1 < too_far {
+    invariant start <= end < too_far <= route.size + 1
+    invariant end == start or @timed_count_of(route[start..end]) >= min_passages
+    invariant too_far > route.size or @timed_count_of(route[start..too_far]) < min_passages
+    decreases too_far - end
+
+    // The part doubles for as long as that's no more than half of what's left to search.
+    tried = end + min(max(end - start, 1), (too_far - end) / 2)
+    if @has_enough_timed(route[start..tried], min_passages) { end = tried } else { too_far = tried }
+  }
+
+  end
 }
 
 fn Index.count_timed(self, part: [Segment]) -> Size {

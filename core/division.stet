@@ -127,55 +127,3 @@ inline fn longest_piece(
 
   (Piece { start, end: at + steps + 1, count: reached.count, is_thin: false }, taken)
 }
-
-// Divides a route of `size` segments by the same rules as `divide`, but going by `count`, which is
-// given a part's start and end. It's called once for each piece. `has_enough` says more cheaply
-// whether it would reach the minimum, and is called a few times for each doubling of a piece.
-pub fn divide_by(
-  size: Size,
-  min_passages: Int,
-  count: pure fn(Int, Int) -> Size,
-  has_enough: pure fn(Int, Int) -> Bool,
-) -> List<Piece> {
-  require size > 0
-  claim covers(result, size)
-  claim every piece in result {
-    is_enough_or_flagged(piece, min_passages)
-      and piece.start < piece.end <= size
-      and piece.count == count(piece.start, piece.end)
-      and (piece.is_thin or piece.end == size or count(piece.start, piece.end + 1) < min_passages)
-  }
-
-  if min_passages <= 0 {
-    return [Piece { start: 0, end: size, count: count(0, size), is_thin: false }]
-  }
-
-  var pieces = List<Piece>(), start: Size = 0
-  while start < size {
-    decreases size - start
-
-    reached = furthest(start, size, end => has_enough(start, end))
-    end = max(reached, start + 1)
-    pieces.push(Piece { start, end, count: count(start, end), is_thin: reached == start })
-    start = end
-  }
-
-  pieces
-}
-
-// Returns the last end after `start` and up to `size` that's enough, or `start` if none is.
-inline fn furthest(start: Size, size: Size, is_enough: fn(Int) -> Bool) -> Size {
-  require start <= size
-  claim start <= result <= size
-  claim (result == start or is_enough(result)) and (result == size or not is_enough(result + 1))
-
-  var end = start, step: Size = 1
-  while step <= size - end and is_enough(end + step) {
-    decreases size - end
-
-    end += step
-    step = end - start
-  }
-
-  end + min(step - 1, size - end).partition_point(more => is_enough(end + more + 1))
-}

@@ -61,14 +61,22 @@ pub fn TimedTrips.new() -> TimedTrips { TimedTrips { all: [], seconds: Seconds()
 
 pub fn TimedTrips.add(edit self, number: u32, times: [Int]) {
   claim @all == old @all + [TimedTrip { number, first: u32((old @seconds).size()) }]
-  claim @seconds.all == (old @seconds).all + times
+  claim @seconds.all == (old @seconds).all + times and @blanks == old @blanks
 
   @all.push(TimedTrip { number, first: u32(@seconds.size()) })
   for time in times { @seconds.push(time) }
 }
 
+// Where the blanks are among some times that are stored from position `first` on.
+pub spec fn blank_positions(first: Int, times: [Int?]) -> [Int] {
+  range_list(0, times.size).filter(at => times[at] is none).map(at => first + at)
+}
+
 // Notes the blanks among some times, which were stored from position `first` on.
 pub fn TimedTrips.mark_blanks(edit self, first: Size, times: [Int?]) {
+  claim @blanks == old @blanks + blank_positions(first, times)
+  claim @all == old @all and identical(@seconds, old @seconds)
+
   for at, time in times {
     if time is none { @blanks.push(u32(first + at)) }
   }

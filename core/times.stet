@@ -150,17 +150,44 @@ fn Times.count_among(self, candidates: Candidates) -> u32 {
 // How many of the visits are timed on all of the `route_size` segments that ended with them. With
 // blanks they have to be read, so the count may stop short once it has reached `enough`.
 pub fn Times.count(self, records: Records, visits: Visits, route_size: Size, enough: Int) -> Size {
+  spec full = @full_count(records, visits, route_size)
+  claim min(enough, full) <= result <= full
+
   all = @candidates(records, visits)
   if @blanks is none { return @count_among(all) }
 
   var count: Size = 0, start = all.start
   while start < all.end and count < enough {
+    invariant all.start <= start and count + @count_from(all, start, route_size) == full
+    decreases all.end - start
+
     batch = all.batch_from(start)
     count += @timed_ends(batch, route_size).size
     start = batch.end
   }
 
   count
+}
+
+// What `count` gives if it doesn't stop short.
+pub spec fn Times.full_count(self, records: Records, visits: Visits, route_size: Size) -> Int {
+  if @candidates(records, visits) returns all {
+    if @blanks is not none { return @count_from(all, all.start, route_size) }
+    if @count_among(all) returns count { return count }
+  }
+
+  0
+}
+
+spec fn Times.count_from(self, all: Candidates, start: u32, route_size: Size) -> Int {
+  decreases all.end - start
+  claim result >= 0
+
+  if not (all.start <= start < all.end) { return 0 }
+  batch = all.batch_from(start)
+  rest = @count_from(all, batch.end, route_size)
+  if @timed_ends(batch, route_size) returns ends { return ends.size + rest }
+  rest
 }
 
 // For each timed visit, the time of the `route_size` segments that ended with it, in no order.
@@ -178,9 +205,20 @@ pub simd fn Times.list(self, records: Records, visits: Visits, route_size: Size)
 
 // Those of the `ends` whose last `route_size` seconds have no blank.
 simd fn Times.timed_ends(self, candidates: Candidates, route_size: Size) -> List<Int> {
+  // No time is made up from a blank, and no passage is lost to a blank that's outside it.
+  claim every end in result { @is_clear(end - route_size, end) }
+  claim every end in @ends(candidates) {
+    if @is_clear(end - route_size, end) { result.has(end) }
+  }
+
   var ends = @ends(candidates)
   if @blanks is some(blanks) { ends.retain(end => blanks.is_clear(end - route_size, end)) }
   ends
+}
+
+spec fn Times.is_clear(self, start: Int, end: Int) -> Bool {
+  blanks = @blanks else return true
+  every at in blanks.all { not (start <= at < end) }
 }
 
 // For each candidate that reaches the position, where its seconds up to and including that one end.
