@@ -437,6 +437,8 @@ fn Index.furthest_timed(self, route: [Segment], start: Size, min_passages: Int) 
   var end = start, too_far = route.size + 1
   while end + 1 < too_far {
     invariant start <= end < too_far <= route.size + 1
+
+    // The part up to `end` has enough, and the one up to `too_far` doesn't.
     invariant end == start or @timed_count_of(route[start..end]) >= min_passages
     invariant too_far > route.size or @timed_count_of(route[start..too_far]) < min_passages
     decreases too_far - end

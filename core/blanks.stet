@@ -34,9 +34,7 @@ pub fn Blanks.new(positions: [u32], size: Size) -> Blanks {
   claim result.all == positions
 
   var words = List.filled(size / word_size + 1, u64(0))
-  for done, at in positions {
-    invariant marks(words, positions[..done])
-
+  for at in positions {
     words[at / word_size] = with_bit(words[at / word_size], at % word_size)
   }
 
