@@ -56,18 +56,27 @@ about 130 s in all
 
 **A total of several pieces' percentiles only approximates the journey's own percentile.** The pieces' times may come from different cars, and a car that's slow on one piece needn't be slow on the next.
 
+To leave a time blank, such as where a van stopped to deliver, write `none` in its place:
+
+```stet
+builder.add_partly_timed([0, 1, 2], [10, none, 30])
+```
+
+That trip gives route 0 the time 10 and route 2 the time 30. It gives no time to a route that includes segment 1, but still counts as a passage there. A time of 0 is an ordinary time, and not a blank.
+
 The demo simulates 20,000 timed trips in a small city, draws a route's pieces on a map, and shows its estimate:
 
     stet build demo/main.stet -o tmp/demo && tmp/demo
 
 ## The calls
-A *passage* is one time that a trip drove every segment of a route consecutively. A trip that drives the route twice makes two. A passage is *timed* if its trip is, and its *time* is the sum of that trip's seconds on the route's segments, first and last included.
+A *passage* is one time that a trip drove every segment of a route consecutively. A trip that drives the route twice makes two. A passage is *timed* if its trip has a time for each of the passage's segments, and its *time* is the sum of those, first and last included.
 
 | Call | What it does |
 |-|-|
 | `Builder(roads)` | Starts an index of a road network. |
 | `builder.add(trip)` | Adds a trip, or refuses it and changes nothing. |
 | `builder.add_timed(trip, seconds)` | Does the same for a trip with the whole seconds that it spent on each segment, from 0 to 86,400. It takes the same room as any other trip, and counts like one. |
+| `builder.add_partly_timed(trip, seconds)` | Does the same, but any of the seconds, or all, may be `none`, which leaves that time blank. |
 | `builder.finish()` | Compresses the trips into an `Index`, which lives in memory and never changes. |
 | `index.follow(route)` | Finds the route's passages. |
 | `passages.count()` | Says how many there are. |
@@ -81,7 +90,7 @@ A *passage* is one time that a trip drove every segment of a route consecutively
 
 A trip or a route is refused with a `RouteError` if it's empty, names an unknown segment or is disconnected. U-turns and loops are allowed. The roads, the trips and all of the trips' segments can add up to 2^32 - 1, beyond which `add` fails with `Full`. `Builder` panics if the roads alone are more than that.
 
-`add_timed` fails with the first of these that applies: a `RouteError`, the `TimeError` `wrong_count`, the `TimeError` `out_of_range` with the first such position, and `Full`. A percentile outside 0 to 100 is refused with `BadPercentile`, but a faulty route is reported first.
+`add_timed` and `add_partly_timed` fail with the first of these that applies: a `RouteError`, the `TimeError` `wrong_count`, the `TimeError` `out_of_range` with the first such position, and `Full`. A blank counts toward the number of times and the position. A percentile outside 0 to 100 is refused with `BadPercentile`, but a faulty route is reported first.
 
 ## How it works
 Each segment has a record of the turns that were taken from it, as runs of cars that are ordered by the roads that led there (core/records.stet, core/runs.stet). That's a graph form of the Burrows-Wheeler transform. A route's passages are one range of those cars, and each turn narrows it to a range on the next segment.
@@ -92,6 +101,8 @@ Most steps of a trip go straight on, so the index does no work for those:
 - A street also has a table of how far each car drove along it, which says at once how many of a range are left (core/reaches.stet). It takes two fifths of the index, and makes questions about five times faster. It's left out where trips repeat so much that it would dwarf the runs.
 
 Times are kept apart from the records. Each timed trip's seconds stay in the order that it drove them, in a byte each, with a running total now and then (core/seconds.stet). For each street that the trip drove, a list has the car's number there and where its seconds are (core/times.stet). So a route's range of cars leads straight to its timed passages, and each time is the difference of two totals.
+
+A blank is stored as 0 seconds, and marked by a bit (core/blanks.stet). With a running count of those bits, two lookups say whether a passage includes a blank, and then it's left out.
 
 `finish`, and now and then `add`, use all cores. Cars are sorted by their last few turns (core/sorting.stet), or by a slower suffix sort that takes linear time if many trips are alike for dozens of turns (core/transform.stet).
 
@@ -134,6 +145,21 @@ An index with no timed trips has the size and the speed above, and counts, next 
 - A segment that takes 255 seconds or more adds four more bytes. Times on random walks add about 5 bytes a segment, and the first timed trip adds about 100 bytes besides its segments.
 - `estimate` follows each piece several times, so it pays for a segment with very many exits as often.
 
+### What blanks cost
+An index with no blanks has the size and the speed above, and a trip with only blanks is stored as an untimed one. These are the same trips, all timed, with one time in thirty blank:
+
+| Roads | Add | Finish | Index | Added for each segment | Timed count | Times, or a percentile | Estimate |
+|-:|-:|-:|-:|-:|-:|-:|-:|
+| 39,600 | 0.7 s | 0.8 s | 149 MB | 1.9 bytes | 40 µs | 100 µs | 730 µs |
+| 624 | 0.12 s | 0.2 s | 29 MB | 2.8 bytes | 33 µs | 150 µs | 470 µs |
+
+    tmp/times 1000000 100 1 30
+
+These costs begin with the first blank:
+- Every segment of a trip that has any time takes 0.19 bytes more, and a blank takes as much memory as a time.
+- `timed_count` reads each of the route's passages by such trips, at 15 to 40 ns each.
+- `estimate` reads a part's passages until it has found enough timed ones. So it reads them all for a busy segment that nearly every trip leaves blank.
+
 ## What's proved, and what's tested
 The proofs cover the way in and the way out, and not the middle. **That `finish` turns the stored trips into the right records is only tested,** and so that a route's count, its next turns and its times are the true ones is only tested too.
 
@@ -143,6 +169,7 @@ These hold for every call that returns.
 Adding trips:
 - A trip is accepted exactly when it isn't empty, its segments are known and connected, and there's room. A refused trip leaves the builder as it was.
 - A timed trip is accepted exactly when that holds and it has one time from 0 to 86,400 for each segment. Otherwise it's refused for its first fault, in the order given above, and leaves neither segments nor times. An accepted one's seconds are stored as they were given, after the earlier ones.
+- The same goes for a trip with blanks, where a blank keeps its place and is never at fault. Unless all of its times are blank, the others are stored as they were given, and just its blanks are marked. Adding a trip changes no earlier trip's seconds or blanks.
 - The builder stores every accepted trip as it was given, in order and apart from the others. They can be read back from its turns, however often it changes its streets.
 - Each trip takes one place of the room for itself and one for each segment, so the roads and the stored turns together never outgrow 32 bits.
 
@@ -166,8 +193,9 @@ Percentiles and estimates:
 - Its pieces meet all of the rules above for a division, going by `timed_count`.
 - Each piece's time is what `time_at` gives for that piece alone. There's a total exactly when every piece has a time, and it's their sum.
 
-Three packed forms, each by itself:
+Four packed forms, each by itself:
 - The stored seconds give exactly the sum of any range of those that were added.
+- The marks say exactly whether a range of the seconds has a blank. Of the passages that were found, those with a marked blank are left out, and no others.
 - A set of runs that were in order says exactly how many of its numbers are below any limit.
 - A street's table says exactly how many of a range of its cars reach each segment.
 
@@ -181,10 +209,10 @@ A call panics if one of these checks fails. Only tests show that none does, even
 
 ### Only tested
 - Counts, next turns and the trips that ended agree with a plain version that reads every trip (tests/plain.tests). So do the pieces' counts and their number. The tests try random worlds, and every world of up to two trips of up to three segments on three roads.
-- A route's times are exactly those of its timed passages, each from one car, and `timed_count` is their number. These and estimates are compared with the plain version in random worlds.
+- A route's times are exactly those of its timed passages, each from one car, and `timed_count` is their number. These and estimates are compared with the plain version in random worlds, with and without blanks. So that a blank costs a trip none of its other times is tested from end to end, and only proved in the parts above.
 - Both sorts put the cars in order of their whole history.
 - The order in which trips were added changes no answer, nor the index's size.
 - `size_in_bytes` is exactly the memory that a copy of the index takes.
 - test/large.stet checks answers on up to a million trips, including those for every route of a few sizes that was driven.
-- test/times.stet checks times and estimates on up to a million city trips, that times add at most three bytes a segment there, and that one passage is found quickly among millions of other cars.
-- test/capacity.stet fills an index to its last place with laps of a ring, and checks its answers. slow/capacity.stet does so with times, and takes about 10 GB, so it's run by hand. No other test has an index of more than 140 MB, and none has more than a few million cars on one segment.
+- test/times.stet checks times and estimates on up to a million city trips, that times add at most three bytes a segment there, and that one passage is found quickly among millions of other cars. It does so both without blanks and with one time in thirty blank.
+- test/capacity.stet fills an index to its last place with laps of a ring, and checks its answers. slow/capacity.stet does so with times and with a blank, and takes about 10 GB, so it's run by hand. No other test has an index of more than 150 MB, and none has more than a few million cars on one segment.
