@@ -161,21 +161,24 @@ These costs begin with the first blank:
 - `estimate` reads a part's passages until it has found enough timed ones. So it reads them all for a busy segment that nearly every trip leaves blank.
 
 ## What's proved, and what's tested
-The proofs cover the way in and the way out, and not the middle. **That `finish` turns the stored trips into the right records is only tested,** and so that a route's count, its next turns and its times are the true ones is only tested too.
+The proofs cover how trips are checked and stored, and how pieces, percentiles and totals are worked out from a route's counts and times. **That those counts and times, and the next turns, are the true ones is only tested.** That includes:
+- that `finish` builds the right index from the stored trips, and that a question reads the right part of it
+- that stored seconds stay with the trip that they came with
+- that a route's times leave out just the passages with a blank, so that a blank never counts as 0 seconds and costs a trip none of its other times
 
 ### Proved
 These hold for every call that returns.
 
 Adding trips:
-- A trip is accepted exactly when it isn't empty, its segments are known and connected, and there's room. A refused trip leaves the builder as it was.
-- A timed trip is accepted exactly when that holds and it has one time from 0 to 86,400 for each segment. Otherwise it's refused for its first fault, in the order given above, and leaves neither segments nor times. An accepted one's seconds are stored as they were given, after the earlier ones.
-- The same goes for a trip with blanks, where a blank keeps its place and is never at fault. Unless all of its times are blank, the others are stored as they were given, and just its blanks are marked. Adding a trip changes no earlier trip's seconds or blanks.
-- The builder stores every accepted trip as it was given, in order and apart from the others. They can be read back from its turns, however often it changes its streets.
-- Each trip takes one place of the room for itself and one for each segment, so the roads and the stored turns together never outgrow 32 bits.
+- A trip is accepted exactly when it isn't empty, its segments are known and connected, and there's room. If it comes with times, it also needs a blank or a time from 0 to 86,400 for each segment.
+- A trip is refused for its first fault, in the order given above, and the error has the right position, counting blanks. `Full` is only given for a trip that has no fault.
+- A refused trip leaves the builder as it was.
+- The builder keeps every accepted trip's segments, in order and apart from other trips.
+- An accepted trip's seconds are stored as they were given, and just its blanks are marked. Earlier seconds and blanks don't change. A trip with only blanks stores neither.
+- Each trip takes one place for itself and one for each segment, and these and the roads never exceed the `capacity`. That the capacity is 2^32 - 1 is only tested.
 
-Refusals:
-- `follow` and `divide` refuse exactly the routes that are empty, disconnected or have an unknown segment, going by the roads that the builder was given.
-- A `RouteError` names the first fault and its position. `Full` is only given for a trip that has no fault.
+Refusing routes:
+- `follow`, `divide` and `estimate` refuse a route exactly when it's empty, disconnected or has an unknown segment, going by the roads that the builder was given. The error names the first fault and its position.
 - The check of a trip or a route never panics.
 
 Next turns:
@@ -183,23 +186,21 @@ Next turns:
 - Every turn that's listed has a count above 0, with the most common first and then by segment. That none is listed twice is only tested.
 
 Divisions:
-- The pieces cover the route in order, with no gap or overlap. A piece is flagged exactly when its count is below the minimum, and a flagged piece is one segment.
-- A piece's count is the one that `follow` gives for it. Unless it's flagged or the last, `follow` gives too few for it with one more segment.
-- If `follow`'s counts are true for the parts of a route, then no division has fewer pieces, and none gets further in as many (proved.stet).
+- The pieces cover the route in order, with no gap or overlap. A piece is thin exactly when its count is below the minimum, and a thin piece is one segment.
+- A piece's count is the one that `follow` gives for it. Unless it's thin or the last, one more segment would leave it with too few passages.
+- If `follow`'s counts are true, then no other division has fewer pieces, or gets further along the route in the same number (proved.stet).
 
 Percentiles and estimates:
-- `times` gives the shortest first. `time_at` gives the shortest of those that at least that percentage don't exceed, and none only if there are none. It refuses exactly the percentiles outside 0 to 100.
-- `estimate` refuses exactly the routes that `follow` does and those percentiles, and reports the route first.
-- Its pieces meet all of the rules above for a division, going by `timed_count`.
+- `times` gives the shortest first. `time_at` gives the shortest of them that at least that percentage don't exceed, and none only if `times` is empty.
+- `time_at` and `estimate` refuse a percentile exactly when it's outside 0 to 100. `estimate` reports a faulty route first.
+- An estimate's pieces meet all of the rules above for a division, going by `timed_count`.
 - Each piece's time is what `time_at` gives for that piece alone. There's a total exactly when every piece has a time, and it's their sum.
 
-Four packed forms, each by itself:
-- The stored seconds give exactly the sum of any range of those that were added.
-- The marks say exactly whether a range of the seconds has a blank. Of the passages that were found, those with a marked blank are left out, and no others.
-- A set of runs that were in order says exactly how many of its numbers are below any limit.
+Four parts of the index are proved by themselves, for whatever data they're given:
+- The stored seconds give the exact sum of any range.
+- The marks for blanks say exactly whether a range of seconds has one, and the filter that uses them drops just the ranges that do.
+- A turn's runs of cars, if they were given in order, say exactly how many of those cars have a number below any limit.
 - A street's table says exactly how many of a range of its cars reach each segment.
-
-That `finish` gives these the right data, and that a record or a passage leads to the right part of it, is only tested.
 
 ### Checked at run time
 A call panics if one of these checks fails. Only tests show that none does, even in `add` once a trip has passed its own check.
@@ -209,7 +210,7 @@ A call panics if one of these checks fails. Only tests show that none does, even
 
 ### Only tested
 - Counts, next turns and the trips that ended agree with a plain version that reads every trip (tests/plain.tests). So do the pieces' counts and their number. The tests try random worlds, and every world of up to two trips of up to three segments on three roads.
-- A route's times are exactly those of its timed passages, each from one car, and `timed_count` is their number. These and estimates are compared with the plain version in random worlds, with and without blanks. So that a blank costs a trip none of its other times is tested from end to end, and only proved in the parts above.
+- A route's times are exactly those of its timed passages, each from one car, and `timed_count` is their number. These and estimates are compared with the plain version in random worlds, with and without blanks.
 - Both sorts put the cars in order of their whole history.
 - The order in which trips were added changes no answer, nor the index's size.
 - `size_in_bytes` is exactly the memory that a copy of the index takes.
