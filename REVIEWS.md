@@ -37,3 +37,32 @@ These are as README.md and NOTES.md describe them, but could hurt a user.
 
 ### What's called proved
 In a scratch copy, `stet prove` still passed with all three of these slips: `add_timed` gave a trip's seconds to another trip, `times` counted blanks as 0 seconds, and `capacity` was 1,000. So README.md should say that those are only tested.
+
+## 2027-01-09, at f2bee24
+No new bug was found, and there's nothing new for the owner to decide. The code hasn't changed since the review above, so its bug and its four questions are still open: `tmp/times 1000000 9 1 30` still prints 3.11.
+
+### What was tried
+This review looked at sizes, builds and callers that the last one didn't.
+
+**Large indexes.** A program outside the project imported the package, and drove random trips on a grid that wraps around. For 22 to 2,002 routes in each index, it compared counts, next turns and times with a reading of every trip, and checked a division and an estimate where the answer is known. Four threads asked at once, and every answer was right. Each index here had timed trips with blanks:
+
+| What was large | Roads | Segments driven | Index | `finish` |
+|-|-:|-:|-:|-:|
+| 99% of the capacity, in trips that turn | 40,000 | 4.25 billion | 4.5 GB | 45 s |
+| Random walks, with over 4 GiB of records | 360,000 | 1.7 billion | 4.6 GB | 79 s |
+| 1.1 billion trips, so over 2^31 stored turns | 40,000 | 1.1 billion | 10 MB | 16 s |
+| Over 100 million cars on one segment | 4 | 450 million | 3 MB | 7 s |
+| 5,000 long trips, each repeated 1,600 times | 40,000 | 1.6 billion | 254 MB | 83 s |
+| A country's roads | 36 million | 252 million | 2.4 GB | 24 s |
+| Five trips of up to 50 million segments | 40,000 | 106 million | 557 MB | 9 s |
+
+slow/capacity.stet also passes, in 40 s and 9.5 GB.
+
+- **Junction numbers.** Two million roads were numbered in eight ways, including negative numbers, packed coordinates, multiples of 2^40, and those at the ends of 32 and 64 bits. All gave right answers and the same size, in about the same time.
+- **Edges of the stored forms.** Streets of 2, 5, 127 and 128 segments were driven by each number of cars within two of 256, 512, 768, 16,384, 32,768, 65,280, 65,536 and 131,072. Their counts, ended trips and times were right.
+- **Other builds.** Three indexes had right answers and the same size on one core, without AVX-512, in a development build, in JavaScript and in Wasm. Node 22 crashed once while running the Wasm, and didn't with its own flag `--no-turbo-fast-api-calls`, so that looks like Node's fault.
+- **Programs from before blanks.** The tests in tests/ at aa7be22 pass unchanged on today's package. bench/load.stet and bench/times.stet give the same answers, sizes and speed at both commits, as the ticket asks.
+- **Few timed trips.** With from one trip in 2 to one in 1,000 timed, times cost about as much for each segment as when all are, at widths 9, 13 and 100.
+- **A caller's release.** The README's example, with its trip with a blank added, passes `stet release` in a new program and prints the right answers. `stet prove deps` passes there, though `stet add` leaves out proofs/.
+
+The slower sort wasn't tried on a full index. The gate wasn't run, and what README.md calls proved wasn't checked again.
