@@ -1,10 +1,14 @@
-// Lists of numbers that take only the bits that they need.
+// Lists of numbers that take only the bits that they need. A list is given the `most` that a number
+// can be, and its memory depends only on that and on its size. So it can't depend on the order in
+// which trips were added.
 
-// Each number takes as many bits as the largest does.
+// Each number takes as many bits as the most does.
 pub type Packed { bits: Int where 0 <= it <= 32, bytes: List<u8> }
 
-pub fn Packed.new(numbers: [u32]) -> Packed {
-  bits = (numbers.max() else 0).bit_width()
+pub fn Packed.new(numbers: [u32], most: u32) -> Packed {
+  require numbers.all(number => number <= most)
+
+  bits = most.bit_width()
 
   // A number is read as a part of eight bytes.
   var bytes = List.filled(if numbers.is_empty() { 0 } else { numbers.size * bits / 8 + 8 }, u8(0))
@@ -23,39 +27,119 @@ pub inline fn Packed.get(self, at: Int) -> u32 {
   u32((@bytes.load_le64(bit >> 3) >> (bit & 7)) & ((u64(1) << @bits) - 1))
 }
 
-// About how many numbers share a bucket.
-const bucket_size = 32
+// How many buckets there are from one running count to the next.
+const group_size = 128
 
-// Numbers in ascending order, which take fewer bits the closer together they are. Those that only
-// differ in their `low_bits` share a *bucket*, and only those bits are stored.
+// Numbers in ascending order, in the Elias-Fano code. Each takes about two bits, and one more for
+// each doubling of the average gap. Those that only differ in their `low_bits` share a *bucket*.
 pub type Ascending {
   low_bits: Int where 0 <= it <= 32,
   lows: Packed,
-  // For each bucket, how many numbers are in it or an earlier one.
-  ends: List<u32>,
+  // For each bucket, a 1 for each of its numbers and then a 0.
+  marks: List<u64>,
+  // For each group of buckets, how many numbers the groups before it have.
+  earlier: List<u32>,
 }
 
-pub fn Ascending.new(numbers: [u32]) -> Ascending {
-  require numbers.is_sorted()
+pub fn Ascending.new(numbers: [u32], most: u32) -> Ascending {
+  require numbers.is_sorted(), (numbers.last() else 0) <= most
 
-  last = numbers.last() else return Ascending { low_bits: 0, lows: Packed([]), ends: [] }
-  low_bits = (last / u32(numbers.size.ceil_div(bucket_size))).bit_width()
-  ends = List.filled_by((Int(last) >> low_bits) + 1, bucket => {
-    u32(numbers.partition_point(number => Int(number) >> low_bits <= bucket))
+  if numbers.is_empty() {
+    return Ascending { low_bits: 0, lows: Packed([], 0), marks: [], earlier: [] }
+  }
+
+  low_bits = (most / numbers.size / 2).bit_width()
+  last_bucket = Int(most) >> low_bits
+  var marks = List.filled((numbers.size + last_bucket) / 64 + 1, u64(0))
+  for at, number in numbers {
+    bit = at + (Int(number) >> low_bits)
+    marks[bit >> 6] |= u64(1) << (bit & 63)
+  }
+
+  earlier = List.filled_by(last_bucket / group_size + 1, group => {
+    u32(numbers.partition_point(number => Int(number) >> low_bits < group * group_size))
   })
 
-  Ascending { low_bits, lows: Packed(numbers.map(number => low_part(number, low_bits))), ends }
+  lows =
+    Packed(numbers.map(number => low_part(number, low_bits)), low_part(u32.max_value(), low_bits))
+  Ascending { low_bits, lows, marks, earlier }
 }
 
 inline fn low_part(number: u32, bits: Int) -> u32 { u32(Int(number) & ((1 << bits) - 1)) }
 
-pub fn Ascending.size_in_bytes(self) -> Int { @lows.size_in_bytes() + 4 * @ends.size }
+pub fn Ascending.size_in_bytes(self) -> Int {
+  @lows.size_in_bytes() + 8 * @marks.size + 4 * @earlier.size
+}
 
-// How many of the numbers are below a limit.
-pub fn Ascending.rank(self, limit: u32) -> u32 {
-  bucket = min(Int(limit) >> @low_bits, @ends.size)
-  start = if bucket == 0 { 0 } else { @ends[bucket - 1] }
-  end = @ends.get(bucket) else return start
+// How many of the numbers are below a limit, which can't be above the most.
+pub simd fn Ascending.rank(self, limit: u32) -> u32 {
+  if @marks.is_empty() { return 0 }
+  bucket = Int(limit) >> @low_bits
+  var start = @group_start(bucket / group_size)
+  if bucket % group_size > 0 {
+    start = @find_mark(false, start, bucket % group_size - 1) + 1
+  }
+
+  (first, size) = (start - bucket, @find_mark(false, start, 0) - start)
   low = low_part(limit, @low_bits)
-  start + u32(Int(end - start).partition_point(at => @lows.get(start + at) < low))
+  u32(first + size.partition_point(at => @lows.get(first + at) < low))
+}
+
+pub simd fn Ascending.get(self, at: Int) -> u32 {
+  group = @earlier.partition_point(count => count <= at) - 1
+  bucket = @find_mark(true, @group_start(group), at - @earlier[group]) - at
+  u32(bucket << @low_bits) | @lows.get(at)
+}
+
+inline fn Ascending.group_start(self, group: Int) -> Int { @earlier[group] + group * group_size }
+
+// Finds the next 1, or else the next 0, from a position on, once it has skipped some of those.
+inline fn Ascending.find_mark(self, is_one: Bool, start: Int, skipped: Int) -> Int {
+  flip: u64 = if is_one { 0 } else { u64.max_value() }
+  var at = start >> 6, left = skipped
+  var word = (@marks[at] ^ flip) & (u64.max_value() <<% (start & 63))
+  while word.count_ones() <= left {
+    left -= word.count_ones()
+    at += 1
+    word = @marks[at] ^ flip
+  }
+
+  64 * at + if left == 0 { word.trailing_zeros() } else { find_bit(word, left) }
+}
+
+// Where the 1 is that has `earlier` 1s below it.
+inline fn find_bit(word: u64, earlier: Int) -> Int {
+  var bit = 0
+  for step in [32, 16, 8, 4, 2, 1] {
+    bit += step * Int((word & ((u64(1) << (bit + step)) - 1)).count_ones() <= earlier)
+  }
+
+  bit
+}
+
+// Some of the numbers below a size. It lists the others if they're fewer, so having all or nearly
+// all of them takes next to no memory.
+pub type Subset { listed: Ascending, lists_others: Bool }
+
+// The `members` are in ascending order, with no repeats.
+pub fn Subset.new(members: [u32], size: u32) -> Subset {
+  if 2 * members.size <= size {
+    return Subset { listed: Ascending(members, size), lists_others: false }
+  }
+
+  var others = List<u32>(), next: u32 = 0
+  for member in members {
+    for other in next..member { others.push(other) }
+    next = member + 1
+  }
+
+  for other in next..size { others.push(other) }
+  Subset { listed: Ascending(others, size), lists_others: true }
+}
+
+pub fn Subset.size_in_bytes(self) -> Int { @listed.size_in_bytes() }
+
+// How many of the members are below a limit, which can't be above the size.
+pub fn Subset.rank(self, limit: u32) -> u32 {
+  if @lists_others { limit - @listed.rank(limit) } else { @listed.rank(limit) }
 }

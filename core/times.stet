@@ -4,12 +4,12 @@
 // be one car's. If one of those was left blank, the passage has no time.
 //
 // The records don't follow single cars, since stretches with the same whole history may be in any
-// order. But no route tells those apart, so here they all have the number of the first of them.
+// order. But no route tells those apart, so here the timed ones take the first of their numbers.
 
 import parallel
 import ./blanks { Blanks }
 import ./layout { Layout }
-import ./packed { Ascending, Packed }
+import ./packed { Ascending, Packed, Subset }
 import ./reaches { Cars, Table }
 import ./records { Records, Visits }
 import ./seconds { Seconds }
@@ -24,9 +24,9 @@ const lookahead = 8
 // A timed stretch's *rank* is its position in order of number. Nothing here has an item for each
 // road or each untimed stretch, so that a few timed trips take little memory in a large index.
 pub type Times {
-  numbers: Ascending,
+  numbers: Subset,
   // For each street that has a timed stretch, the number after those of all its stretches.
-  street_ends: List<u32>,
+  street_ends: Ascending,
   // One table of the reaches of all timed stretches, by rank. It starts with the reaches.
   table: Table,
   table_bytes: List<u8>,
@@ -39,7 +39,7 @@ pub type Times {
 
 pub fn Times.size_in_bytes(self) -> Int {
   @numbers.size_in_bytes()
-    + 4 * @street_ends.size
+    + @street_ends.size_in_bytes()
     + @table_bytes.size
     + @lasts.size_in_bytes()
     + @seconds.size_in_bytes()
@@ -78,25 +78,29 @@ pub fn Times.new(layout: Layout, records: Records, text: [u32], take timed: Time
   })
 
   parallel.sort_by_int(edit stretches, stretch => Int(stretch.number))
-  numbers = Ascending(stretches.map(stretch => stretch.number))
+  var members = stretches.map(stretch => stretch.number)
+  for rank in 1..members.size { members[rank] = max(members[rank], members[rank - 1] + 1) }
+  numbers = Subset(members, layout.stretch_count())
 
-  var street_ends = List<u32>(), longest: u32 = 0
+  var ends = List<u32>(), longest: u32 = 0, later = members[..]
   for street in 1..layout.streets.bounds.size {
     (start, end) = (layout.streets.bounds[street - 1], layout.streets.bounds[street])
-    if numbers.rank(layout.stretches_before(start)) < numbers.rank(layout.stretches_before(end)) {
-      street_ends.push(layout.stretches_before(end))
-      longest = max(longest, end - start)
-    }
+    own = later.find_where(number => number >= layout.stretches_before(end)) else later.size
+    if own == 0 { continue }
+    ends.push(layout.stretches_before(end))
+    longest = max(longest, end - start)
+    later = later[own..]
   }
+
+  street_ends = Ascending(ends, layout.stretch_count())
 
   blanks = if timed.blanks.is_empty() { none } else { Blanks(timed.blanks, timed.seconds.size()) }
   var table_bytes = List<u8>(), seconds = timed.into_seconds()
   table = reaches.write(edit table_bytes, stretches.map(stretch => stretch.reach), 0, u16(longest))
   table_bytes.grow_by(reaches.padding, 0)
   table_bytes.shrink_to_fit()
-  street_ends.shrink_to_fit()
   seconds.shrink_to_fit()
-  lasts = Packed(stretches.map(stretch => stretch.last))
+  lasts = Packed(stretches.map(stretch => stretch.last), u32(seconds.size() - 1))
   Times { numbers, street_ends, table, table_bytes, lasts, seconds, blanks }
 }
 
@@ -132,8 +136,8 @@ fn Times.candidates(self, records: Records, visits: Visits) -> Candidates {
   if visits.count == 0 { return Candidates { start: 0, end: 0, position: 0 } }
 
   // The visits of a route that has no turn start at 0, which takes in the earlier streets.
-  earlier = @street_ends.partition_point(end => end < visits.end)
-  start = if earlier == 0 { visits.start } else { max(visits.start, @street_ends[earlier - 1]) }
+  earlier = if visits.start == 0 { @street_ends.rank(visits.end) } else { 0 }
+  start = if earlier == 0 { visits.start } else { @street_ends.get(earlier - 1) }
   Candidates {
     start: @numbers.rank(start),
     end: @numbers.rank(visits.end),
