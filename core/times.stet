@@ -10,13 +10,13 @@ import parallel
 import ./blanks { Blanks }
 import ./layout { Layout }
 import ./packed { Ascending, Packed, Subset }
-import ./reaches { Cars, Table }
 import ./records { Records, Visits }
 import ./seconds { Seconds }
+import ./tally { Tally }
 import ./timed { TimedTrips }
 
-// The most stretches whose reaches are read one by one, without asking the table whether to.
-const max_scan = 256
+// How many stretches are read before a count first looks at whether it has enough.
+const first_batch = 256
 
 // How many passages ahead a loop asks for the seconds that it will read at random.
 const lookahead = 8
@@ -27,9 +27,7 @@ pub type Times {
   numbers: Subset,
   // For each street that has a timed stretch, the number after those of all its stretches.
   street_ends: Ascending,
-  // One table of the reaches of all timed stretches, by rank. It starts with the reaches.
-  table: Table,
-  table_bytes: List<u8>,
+  reaches: Tally,
   // For each rank, where the stretch's last segment is among the seconds.
   lasts: Packed,
   seconds: Seconds,
@@ -40,7 +38,7 @@ pub type Times {
 pub fn Times.size_in_bytes(self) -> Int {
   @numbers.size_in_bytes()
     + @street_ends.size_in_bytes()
-    + @table_bytes.size
+    + @reaches.size_in_bytes()
     + @lasts.size_in_bytes()
     + @seconds.size_in_bytes()
     + (@blanks?.size_in_bytes() else 0)
@@ -82,26 +80,22 @@ pub fn Times.new(layout: Layout, records: Records, text: [u32], take timed: Time
   for rank in 1..members.size { members[rank] = max(members[rank], members[rank - 1] + 1) }
   numbers = Subset(members, layout.stretch_count())
 
-  var ends = List<u32>(), longest: u32 = 0, later = members[..]
-  for street in 1..layout.streets.bounds.size {
-    (start, end) = (layout.streets.bounds[street - 1], layout.streets.bounds[street])
+  var ends = List<u32>(), later = members[..]
+  for end in layout.streets.bounds {
     own = later.find_where(number => number >= layout.stretches_before(end)) else later.size
     if own == 0 { continue }
     ends.push(layout.stretches_before(end))
-    longest = max(longest, end - start)
     later = later[own..]
   }
 
   street_ends = Ascending(ends, layout.stretch_count())
 
   blanks = if timed.blanks.is_empty() { none } else { Blanks(timed.blanks, timed.seconds.size()) }
-  var table_bytes = List<u8>(), seconds = timed.into_seconds()
-  table = reaches.write(edit table_bytes, stretches.map(stretch => stretch.reach), 0, u16(longest))
-  table_bytes.grow_by(reaches.padding, 0)
-  table_bytes.shrink_to_fit()
+  var seconds = timed.into_seconds()
   seconds.shrink_to_fit()
   lasts = Packed(stretches.map(stretch => stretch.last), u32(seconds.size() - 1))
-  Times { numbers, street_ends, table, table_bytes, lasts, seconds, blanks }
+  reaches = Tally(stretches.map(stretch => stretch.reach))
+  Times { numbers, street_ends, reaches, lasts, seconds, blanks }
 }
 
 // Follows a trip's turns through the records, to find its stretches. Its seconds start at `first`.
@@ -129,7 +123,7 @@ data Candidates { start: u32, end: u32, position: u8 }
 
 // Each batch is larger than all of those before it, so there are few.
 fn Candidates.batch_from(self, start: u32) -> Candidates {
-  Candidates { ..self, start, end: u32(min(2 * Int(start) - @start + max_scan, @end)) }
+  Candidates { ..self, start, end: u32(min(2 * Int(start) - @start + first_batch, @end)) }
 }
 
 fn Times.candidates(self, records: Records, visits: Visits) -> Candidates {
@@ -145,10 +139,8 @@ fn Times.candidates(self, records: Records, visits: Visits) -> Candidates {
   }
 }
 
-fn Times.count_among(self, candidates: Candidates) -> u32 {
-  Candidates { start, end, position } = candidates
-  if start == end or position == 0 { return end - start }
-  @table.drive(@table_bytes, Cars { start, end, count: end - start, position: 0 }, position, 0).1
+fn Times.count_among(self, candidates: Candidates) -> Size {
+  @reaches.count(candidates.start, candidates.end, candidates.position)
 }
 
 // How many of the visits are timed on all of the `route_size` segments that ended with them. With
@@ -226,22 +218,12 @@ spec fn Times.is_clear(self, start: Int, end: Int) -> Bool {
 }
 
 // For each candidate that reaches the position, where its seconds up to and including that one end.
-inline fn Times.ends(self, all: Candidates) -> List<Int> {
-  var found = List<Int>(), waiting: List<Candidates> = [all]
-  while waiting.pop() is some(candidates) {
-    Candidates { start, end, position } = candidates
-    if end - start <= max_scan {
-      for rank in start..end {
-        reach = @table_bytes[rank]
-        if reach >= position { found.push(Int(@lasts.get(rank)) - (reach - position) + 1) }
-      }
-    } else if @count_among(candidates) > 0 {
-      // Halving skips the cars that left the street earlier, which may be nearly all of them.
-      middle = start + (end - start) / 2
-      waiting.push(Candidates { ..candidates, start: middle })
-      waiting.push(Candidates { ..candidates, end: middle })
-    }
-  }
+inline fn Times.ends(self, candidates: Candidates) -> List<Int> {
+  Candidates { start, end, position } = candidates
+  var found = List<Int>()
+  @reaches.each(start, end, position, (rank, reach) => {
+    found.push(Int(@lasts.get(rank)) - (reach - position) + 1)
+  })
 
   found
 }
