@@ -13,9 +13,7 @@ import ./core/percentiles { check_percentile, is_percentile }
 import ./core/records { Records, Visits }
 import ./core/routes { Network }
 import ./core/suffixes
-import ./core/timed {
-  TimedTrips, are_valid_times, blank_positions, find_time_fault, is_first_time_fault,
-}
+import ./core/timed { TimedTrips, are_valid_times, find_time_fault, is_first_time_fault }
 import ./core/times { Times }
 import ./core/trips { Trips }
 
@@ -109,18 +107,13 @@ pub fn Builder.add_timed(edit self, trip: [Segment], seconds: [Int])
     @trips.driven == (old @trips).driven + trip + [outside]
       and @room == old @room - trip.size - 1
       and @trips.network.links == links
-      and @timed.seconds.all == (old @timed).seconds.all + seconds
-      and @timed.blanks == (old @timed).blanks
+      and @timed.seconds.all == (old @timed).seconds.all + seconds.map(time => some(time))
   }
 
-  if find_time_fault(trip.size, seconds) is some(fault) {
-    check_route(@trips.network.links, trip)
-    fail fault
-  }
-
+  @check_times(trip, seconds)
   number = @trip_count
   @add(trip)
-  @timed.add(number, seconds)
+  @timed.add(number, seconds.size, at => seconds[at])
 }
 
 // Adds a trip as `add_timed` does, but any of its times may be none, which leaves it blank. The
@@ -145,23 +138,29 @@ pub fn Builder.add_partly_timed(edit self, trip: [Segment], seconds: [Int?])
       and @trips.network.links == links
   }
 
-  // Every time is kept, and just the blanks are marked, so no other time is lost to them.
+  // Every time is kept, and so is every blank, so no other time is lost to one.
   spec earlier = old @timed
   claim if succeeds {
     if seconds.all(time => time is none) {
       identical(@timed, earlier)
     } else {
-      @timed.seconds.all == earlier.seconds.all + filled
-        and @timed.blanks == earlier.blanks + blank_positions(earlier.seconds.all.size, seconds)
+      @timed.seconds.all == earlier.seconds.all + seconds
     }
   }
 
-  // A trip with only blanks needs no memory for times.
-  if seconds.size == trip.size and seconds.all(time => time is none) { return @add(trip) }
+  @check_times(trip, seconds.map(time => time else 0))
+  number = @trip_count
+  @add(trip)
 
-  first = @timed.seconds.size()
-  @add_timed(trip, seconds.map(time => time else 0))
-  @timed.mark_blanks(first, seconds)
+  // A trip with only blanks needs no memory for times.
+  if seconds.any(time => time is not none) { @timed.add(number, seconds.size, at => seconds[at]) }
+}
+
+// If the times have a fault, any fault in the segments is reported in its place.
+fn Builder.check_times(self, trip: [Segment], seconds: [Int]) fails RouteError | TimeError {
+  fault = find_time_fault(trip.size, seconds) else return
+  check_route(@trips.network.links, trip)
+  fail fault
 }
 
 pub fn Builder.finish(take self) -> Index {

@@ -1,30 +1,51 @@
 import random
 
-fn stored(times: [Int]) -> Seconds {
+fn stored(times: [Int?]) -> Seconds {
   var seconds = Seconds()
   for time in times { seconds.push(time) }
   seconds
 }
 
-test "any range adds up to what was pushed" (seed: u32) {
+test "any range that has no blank adds up to what was pushed" (seed: u32) {
   var rng = random.new(seed)
-  edges = [0, 1, 254, 255, 256, 510, 65_535, 65_536, max_seconds]
-  times = List.filled_by(rng.below(4 * spacing), _ => {
-    if rng.chance(0.3) { edges[rng.below(edges.size)] } else { rng.below(300) }
+  edges = [0, 1, 253, 254, 255, 256, 508, 510, 65_535, 65_536, max_seconds]
+  (blank_share, edge_share) = ([0.0, 0.002, 0.3][rng.below(3)], [0.0, 0.01, 0.4][rng.below(3)])
+  times: List<Int?> = List.filled_by(rng.below(4 * spacing), _ => {
+    if rng.chance(blank_share) { return none }
+    if rng.chance(edge_share) { edges[rng.below(edges.size)] } else { rng.below(full_byte) }
   })
 
   seconds = stored(times)
   expect seconds.size() == times.size
   for end in 0..=times.size {
-    start = rng.between(0, end)
-    expect seconds.between(start, end) == times[start..end].sum()
+    start = rng.between((times[..end].find_last_where(time => time is none) else -1) + 1, end)
+    expect seconds.between(start, end) == times[start..end].sum(time => time else 0)
   }
 }
 
 test "a sum may need more than 32 bits" {
-  expect stored(List.filled(100_000, max_seconds)).between(0, 100_000) == 8_640_000_000
+  expect stored(List.filled(100_000, some(max_seconds))).between(0, 100_000) == 8_640_000_000
 }
 
-test "a time under four minutes takes little more than a byte" {
-  expect stored(List.filled(1024, 239)).size_in_bytes() == 1024 + 128
+test "a range is clear just when none of its times is blank" (seed: u32) {
+  var rng = random.new(seed)
+  share = [0.0, 0.002, 0.01, 0.1, 0.9, 1.0][rng.below(6)]
+  size = rng.below(4) * spacing + [0, 1, spacing - 1, rng.below(spacing)][rng.below(4)]
+  times = List.filled_by(size, _ => if rng.chance(share) { none } else { some(rng.below(300)) })
+  seconds = stored(times)
+  for end in 0..=size {
+    for start in [
+      0,
+      rng.between(0, end),
+      max(end - 1, 0),
+      max(end - rng.between(1, 2 * window_size), 0),
+      end,
+    ] {
+      expect seconds.is_clear(start, end) == not times[start..end].has(none)
+    }
+  }
+}
+
+test "a blank, or a time under four minutes, takes little more than a byte" {
+  expect stored(List.filled(1024, each(some(239), none))).size_in_bytes() == 1024 + 64
 }

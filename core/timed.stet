@@ -50,36 +50,17 @@ pub fn find_time_fault(segment_count: Size, seconds: [Int]) -> TimeError? {
 // How many trips of either kind were added before a timed one, and where its seconds start.
 pub data TimedTrip { number: u32, first: u32 }
 
-pub type TimedTrips {
-  pub readonly all: List<TimedTrip>,
-  pub readonly seconds: Seconds,
-  // The positions among the seconds that were left blank. Each has a 0 there, to keep its place.
-  pub readonly blanks: List<u32>,
-}
+pub type TimedTrips { pub readonly all: List<TimedTrip>, pub readonly seconds: Seconds }
 
-pub fn TimedTrips.new() -> TimedTrips { TimedTrips { all: [], seconds: Seconds(), blanks: [] } }
+pub fn TimedTrips.new() -> TimedTrips { TimedTrips { all: [], seconds: Seconds() } }
 
-pub fn TimedTrips.add(edit self, number: u32, times: [Int]) {
+// `time_at` gives the trip's time at each of `size` positions.
+pub inline fn TimedTrips.add(edit self, number: u32, size: Size, time_at: pure fn(Int) -> Int?) {
   claim @all == old @all + [TimedTrip { number, first: u32((old @seconds).size()) }]
-  claim @seconds.all == (old @seconds).all + times and @blanks == old @blanks
+  claim @seconds.all == (old @seconds).all + range_list(0, size).map(at => time_at(at))
 
   @all.push(TimedTrip { number, first: u32(@seconds.size()) })
-  for time in times { @seconds.push(time) }
-}
-
-// Where the blanks are among some times that are stored from position `first` on.
-pub spec fn blank_positions(first: Int, times: [Int?]) -> [Int] {
-  range_list(0, times.size).filter(at => times[at] is none).map(at => first + at)
-}
-
-// Notes the blanks among some times, which were stored from position `first` on.
-pub fn TimedTrips.mark_blanks(edit self, first: Size, times: [Int?]) {
-  claim @blanks == old @blanks + blank_positions(first, times)
-  claim @all == old @all and identical(@seconds, old @seconds)
-
-  for at, time in times {
-    if time is none { @blanks.push(u32(first + at)) }
-  }
+  for at in 0..size { @seconds.push(time_at(at)) }
 }
 
 pub fn TimedTrips.into_seconds(take self) -> Seconds { take @seconds }

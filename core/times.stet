@@ -7,7 +7,6 @@
 // order. But no route tells those apart, so here the timed ones take the first of their numbers.
 
 import parallel
-import ./blanks { Blanks }
 import ./layout { Layout }
 import ./packed { Ascending, Packed, Subset }
 import ./records { Records, Visits }
@@ -31,8 +30,6 @@ pub type Times {
   // For each rank, where the stretch's last segment is among the seconds.
   lasts: Packed,
   seconds: Seconds,
-  // This is none if no time was left blank.
-  blanks: Blanks?,
 }
 
 pub fn Times.size_in_bytes(self) -> Int {
@@ -41,7 +38,6 @@ pub fn Times.size_in_bytes(self) -> Int {
     + @reaches.size_in_bytes()
     + @lasts.size_in_bytes()
     + @seconds.size_in_bytes()
-    + (@blanks?.size_in_bytes() else 0)
 }
 
 // The turns of the timed trips, without the untimed ones between them.
@@ -90,12 +86,11 @@ pub fn Times.new(layout: Layout, records: Records, text: [u32], take timed: Time
 
   street_ends = Ascending(ends, layout.stretch_count())
 
-  blanks = if timed.blanks.is_empty() { none } else { Blanks(timed.blanks, timed.seconds.size()) }
   var seconds = timed.into_seconds()
   seconds.shrink_to_fit()
   lasts = Packed(stretches.map(stretch => stretch.last), u32(seconds.size() - 1))
   reaches = Tally(stretches.map(stretch => stretch.reach))
-  Times { numbers, street_ends, reaches, lasts, seconds, blanks }
+  Times { numbers, street_ends, reaches, lasts, seconds }
 }
 
 // Follows a trip's turns through the records, to find its stretches. Its seconds start at `first`.
@@ -150,7 +145,7 @@ pub fn Times.count(self, records: Records, visits: Visits, route_size: Size, eno
   claim min(enough, full) <= result <= full
 
   all = @candidates(records, visits)
-  if @blanks is none { return @count_among(all) }
+  if @seconds.blank_count == 0 { return @count_among(all) }
 
   var count: Size = 0, start = all.start
   while start < all.end and count < enough {
@@ -168,7 +163,7 @@ pub fn Times.count(self, records: Records, visits: Visits, route_size: Size, eno
 // What `count` gives if it doesn't stop short.
 pub spec fn Times.full_count(self, records: Records, visits: Visits, route_size: Size) -> Int {
   if @candidates(records, visits) returns all {
-    if @blanks is not none { return @count_from(all, all.start, route_size) }
+    if @seconds.blank_count > 0 { return @count_from(all, all.start, route_size) }
     if @count_among(all) returns count { return count }
   }
 
@@ -190,11 +185,7 @@ spec fn Times.count_from(self, all: Candidates, start: u32, route_size: Size) ->
 pub simd fn Times.list(self, records: Records, visits: Visits, route_size: Size) -> List<Int> {
   ends = @timed_ends(@candidates(records, visits), route_size)
   List.filled_by(ends.size, at => {
-    if ends.get(at + lookahead) is some(later) {
-      @seconds.prefetch(later - route_size)
-      @seconds.prefetch(later)
-    }
-
+    if ends.get(at + lookahead) is some(later) { @seconds.prefetch(later - route_size, later) }
     @seconds.between(ends[at] - route_size, ends[at])
   })
 }
@@ -202,19 +193,23 @@ pub simd fn Times.list(self, records: Records, visits: Visits, route_size: Size)
 // Those of the `ends` whose last `route_size` seconds have no blank.
 simd fn Times.timed_ends(self, candidates: Candidates, route_size: Size) -> List<Int> {
   // No time is made up from a blank, and no passage is lost to a blank that's outside it.
-  claim every end in result { @is_clear(end - route_size, end) }
+  claim every end in result { @seconds.has_times(end - route_size, end) }
   claim every end in @ends(candidates) {
-    if @is_clear(end - route_size, end) { result.has(end) }
+    if @seconds.has_times(end - route_size, end) { result.has(end) }
   }
 
   var ends = @ends(candidates)
-  if @blanks is some(blanks) { ends.retain(end => blanks.is_clear(end - route_size, end)) }
-  ends
-}
+  if @seconds.blank_count == 0 { return ends }
+  var kept = 0
+  for at in 0..ends.size {
+    if ends.get(at + lookahead) is some(later) { @seconds.prefetch(later - route_size, later) }
+    end = ends[at]
+    ends[kept] = end
+    kept += Int(@seconds.is_clear(end - route_size, end))
+  }
 
-spec fn Times.is_clear(self, start: Int, end: Int) -> Bool {
-  blanks = @blanks else return true
-  every at in blanks.all { not (start <= at < end) }
+  ends.truncate(kept)
+  ends
 }
 
 // For each candidate that reaches the position, where its seconds up to and including that one end.
