@@ -86,9 +86,27 @@ pub simd fn Ascending.rank(self, limit: u32) -> u32 {
 }
 
 pub simd fn Ascending.get(self, at: Int) -> u32 {
-  group = @earlier.partition_point(count => count <= at) - 1
-  bucket = @find_mark(true, @group_start(group), at - @earlier[group]) - at
-  u32(bucket << @low_bits) | @lows.get(at)
+  var cursor = Cursor()
+  @read(edit cursor, at)
+}
+
+// A place among the marks, and how many numbers come before it.
+pub type Cursor { mark: Int, passed: Int }
+
+pub fn Cursor.new() -> Cursor { Cursor { mark: 0, passed: 0 } }
+
+// Moves forward past the number at a position, and returns it. That's quick if it's near.
+pub inline fn Ascending.read(self, edit cursor: Cursor, at: Int) -> u32 {
+  require at >= cursor.passed
+
+  if at - cursor.passed > group_size {
+    group = @earlier.partition_point(count => count <= at) - 1
+    cursor = Cursor { mark: @group_start(group), passed: @earlier[group] }
+  }
+
+  mark = @find_mark(true, cursor.mark, at - cursor.passed)
+  cursor = Cursor { mark: mark + 1, passed: at + 1 }
+  u32((mark - at) << @low_bits) | @lows.get(at)
 }
 
 inline fn Ascending.group_start(self, group: Int) -> Int { @earlier[group] + group * group_size }

@@ -22,6 +22,12 @@ test "ascending numbers are read back and ranked exactly, with repeats and gaps"
   most = each(numbers.last() else 0, u32.max_value())
   ascending = Ascending(numbers, most)
   expect List.filled_by(numbers.size, at => ascending.get(at)) == numbers
+
+  var cursor = Cursor()
+  for at in 0..numbers.size by rng.between(1, 1 << rng.below(9)) {
+    expect ascending.read(edit cursor, at) == numbers[at]
+  }
+
   for near in numbers + [0, u32(rng.below(1 << 32))] {
     for limit in [near -% 1, near, near +% 1] {
       if limit <= most {

@@ -16,6 +16,9 @@ const spacing = 256
 // How many bytes one comparison searches for a blank.
 const window_size = 32
 
+// How many ranges ahead a loop asks for those that it will read at random.
+pub const lookahead = 8
+
 // What the segments before some position add up to, and how many have an excess or are blank.
 data Checkpoint { total: Int = 0, excess_count: u32 = 0, blank_count: u32 = 0 }
 
@@ -24,14 +27,11 @@ pub type Seconds {
   excesses: List<u32> = [],
   // There's one after each `spacing` segments.
   checkpoints: List<Checkpoint> = [],
-  total: Int = 0,
-  pub readonly blank_count: Size = 0,
   // Every time that was pushed.
   pub readonly all: ProofOnly<List<Int?>> = proof_only([]),
 }
   claim @bytes.size == @all.size and every at, time in @all { @bytes[at] == byte_of(time) }
-  claim @excesses.size == long_count(@all) and @total == sum_of(@all)
-  claim @blank_count == blanks_in(@all)
+  claim @excesses.size == long_count(@all)
   claim every at, time in @all {
     if (time else 0) >= full_byte {
       long_count(@all[..at]) < @excesses.size
@@ -73,30 +73,49 @@ pub inline fn Seconds.push(edit self, time: Int?) {
   claim @all == old @all + [time]
 
   @all = proof_only(@all + [time])
-  if time is some(seconds) {
-    @bytes.push(u8(min(seconds, full_byte)))
-    if seconds >= full_byte { @excesses.push(u32(seconds - full_byte)) }
-    @total += seconds
-  } else {
-    @bytes.push(blank_byte)
-    @blank_count += 1
-  }
-
-  if @bytes.size % spacing == 0 {
-    @checkpoints.push(Checkpoint {
-      total: @total,
-      excess_count: u32(@excesses.size),
-      blank_count: u32(@blank_count),
-    })
-  }
+  @bytes.push(if time is some(seconds) { u8(min(seconds, full_byte)) } else { blank_byte })
+  if time is some(seconds) and seconds >= full_byte { @excesses.push(u32(seconds - full_byte)) }
+  if @bytes.size % spacing == 0 { add_checkpoint(edit @checkpoints, @bytes, @excesses) }
 }
 
-pub fn Seconds.shrink_to_fit(edit self) {
-  claim @all == old @all
+simd fn add_checkpoint(edit checkpoints: List<Checkpoint>, bytes: [u8], excesses: [u32]) {
+  last = checkpoints.last() else Checkpoint {}
+  since = bytes[checkpoints.size * spacing..(checkpoints.size + 1) * spacing]
+  blanks = since.count(byte => byte == blank_byte)
+  excess_count = last.excess_count + u32(since.count(byte => byte == full_byte))
+  total = last.total
+    + since.sum(byte => Int(byte))
+    - blanks * blank_byte
+    + excesses[last.excess_count..excess_count].sum(excess => Int(excess))
+  checkpoints.push(Checkpoint { total, excess_count, blank_count: last.blank_count + u32(blanks) })
+}
 
-  @bytes.shrink_to_fit()
-  @excesses.shrink_to_fit()
-  @checkpoints.shrink_to_fit()
+// The times in some ranges, one range after another.
+pub spec fn gathered(times: [Int?], ranges: [(u32, u32)]) -> [Int?] {
+  decreases ranges.size
+
+  (start, end) = ranges.last() else return []
+  earlier = gathered(times, ranges[..ranges.size - 1])
+  if start <= end <= times.size { earlier + times[start..end] } else { earlier }
+}
+
+// Puts the times in another order. If the ranges cover each once, the result has no spare capacity.
+pub simd fn Seconds.reordered(self, ranges: [(u32, u32)]) -> Seconds {
+  claim result.all == gathered(@all, ranges)
+
+  var bytes = List<u8>(), excesses = List<u32>()
+  bytes.reserve_exact(@bytes.size)
+  excesses.reserve_exact(@excesses.size)
+  for at, (start, end) in ranges {
+    if ranges.get(at + lookahead) is some(later) { @prefetch(later.0, later.1) }
+    bytes.extend(@bytes[start..end])
+    if not @excesses.is_empty() { excesses.extend(@excesses_in(start, end)) }
+  }
+
+  var checkpoints = List<Checkpoint>()
+  checkpoints.reserve_exact(@checkpoints.size)
+  for _ in 0..bytes.size / spacing { add_checkpoint(edit checkpoints, bytes, excesses) }
+  Seconds { bytes, excesses, checkpoints, all: proof_only(gathered(@all, ranges)) }
 }
 
 // Asks for the first of what `between` and `is_clear` will read for a range.
@@ -151,8 +170,13 @@ inline fn Seconds.add_up(self, start: Int, end: Int) -> Int {
   own = @bytes[start..end]
   sum = own.sum(byte => Int(byte))
   if not own.has(full_byte) { return sum }
-  excesses = @excesses[@excesses_before(start)..][..own.count(byte => byte == full_byte)]
-  sum + excesses.sum(excess => Int(excess))
+  sum + @excesses_in(start, end).sum(excess => Int(excess))
+}
+
+inline fn Seconds.excesses_in(self, start: Int, end: Int) -> [u32] {
+  require 0 <= start <= end <= @size()
+
+  @excesses[@excesses_before(start)..][..@bytes[start..end].count(byte => byte == full_byte)]
 }
 
 inline fn Seconds.excesses_before(self, end: Int) -> Int {

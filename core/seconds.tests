@@ -23,6 +23,25 @@ test "any range that has no blank adds up to what was pushed" (seed: u32) {
   }
 }
 
+test "reordered seconds are stored as if they were pushed in that order" (seed: u32) {
+  var rng = random.new(seed), ranges = List<(u32, u32)>()
+  choices: [Int?] = [none, 0, 253, 254, 255, max_seconds]
+  kinds = rng.between(1, choices.size)
+  times = List.filled_by(rng.below(4 * spacing), _ => choices[rng.below(kinds)])
+  var start = 0
+  while start < times.size {
+    end = min(start + rng.between(1, 1 << rng.below(10)), times.size)
+    ranges.push((u32(start), u32(end)))
+    start = end
+  }
+
+  rng.shuffle(edit ranges)
+  found = stored(times).reordered(ranges)
+  expected = stored(ranges.flat_map(range => times[range.0..range.1].list()))
+  expect found.bytes == expected.bytes and found.excesses == expected.excesses
+  expect found.checkpoints == expected.checkpoints
+}
+
 test "a sum may need more than 32 bits" {
   expect stored(List.filled(100_000, some(max_seconds))).between(0, 100_000) == 8_640_000_000
 }

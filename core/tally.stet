@@ -1,5 +1,5 @@
-// The reaches of the timed stretches, by rank. It counts or finds those of a range that reach a
-// position, without reading them all.
+// The reaches of the timed stretches, by rank, and which of them begin a trip. It counts or finds
+// those of a range that reach a position, without reading them all.
 //
 // A street's table in reaches.stet is faster. But one of those for all streets would take up to a
 // second byte for each stretch, where this takes half a bit.
@@ -13,6 +13,16 @@ const block_size = 64
 // How many stretches there are from one checkpoint to the next.
 const spacing = 8192
 
+// How many stretches there are from one count of first stretches to the next.
+const first_spacing = 512
+
+// A stretch's byte is twice its reach, plus 1 if it's the first of its trip.
+pub inline fn byte_for(reach: u8, begins_trip: Bool) -> u8 { 2 * reach + u8(begins_trip) }
+
+inline fn reach_of(byte: u8) -> u8 { byte >> 1 }
+
+inline fn is_first(byte: u8) -> Bool { (byte & 1) == 1 }
+
 // For each position, how many of the stretches before some rank reach at least that far.
 type Checkpoint = [u32; max_street_size]
 
@@ -21,28 +31,39 @@ pub type Tally {
   bytes: List<u8>,
   // There's one after each `spacing` bytes.
   checkpoints: List<Checkpoint>,
+  // For each `first_spacing` bytes, how many first stretches come before them.
+  earlier_firsts: List<u32>,
 }
 
-pub fn Tally.new(reaches: [u8]) -> Tally {
-  require reaches.all(reach => reach < max_street_size)
+// It's given each stretch's byte.
+pub simd fn Tally.new(given: [u8]) -> Tally {
+  var bytes = List.filled(given.size.round_up(block_size), u8(0))
+  bytes[..given.size].copy_from(given)
 
-  bytes = List.filled_by(reaches.size.round_up(block_size), rank => reaches.get(rank) else 0)
   var checkpoints = List<Checkpoint>(), stopped = [u32(0); max_street_size]
   for number in 0..bytes.size / spacing {
-    for reach in bytes[number * spacing..(number + 1) * spacing] { stopped[reach] += 1 }
+    for byte in bytes[number * spacing..(number + 1) * spacing] { stopped[reach_of(byte)] += 1 }
     var checkpoint = stopped
     for position in reverse 1..max_street_size { checkpoint[position - 1] += checkpoint[position] }
     checkpoints.push(checkpoint)
   }
 
+  var earlier_firsts = List.filled(bytes.size.ceil_div(first_spacing), u32(0))
+  for at in 1..earlier_firsts.size {
+    passed = bytes[(at - 1) * first_spacing..at * first_spacing]
+    earlier_firsts[at] = earlier_firsts[at - 1] + u32(passed.count(is_first))
+  }
+
   checkpoints.shrink_to_fit()
-  Tally { bytes, checkpoints }
+  Tally { bytes, checkpoints, earlier_firsts }
 }
 
-pub fn Tally.size_in_bytes(self) -> Int { @bytes.size + 4 * max_street_size * @checkpoints.size }
+pub fn Tally.size_in_bytes(self) -> Int {
+  @bytes.size + 4 * max_street_size * @checkpoints.size + 4 * @earlier_firsts.size
+}
 
 inline fn count_reaching(bytes: [u8], position: u8) -> Int {
-  bytes.count(reach => reach >= position)
+  bytes.count(byte => reach_of(byte) >= position)
 }
 
 // How many of the stretches with ranks from `start` up to `end` reach a position.
@@ -65,8 +86,11 @@ inline fn Tally.noted(self, passed: Int, position: u8) -> Int {
   if passed == 0 { 0 } else { @checkpoints[passed - 1][position] }
 }
 
-// Reports the rank and the reach of each stretch that `count` counts, in order.
-pub inline fn Tally.each(self, start: u32, end: u32, position: u8, report: fn(Int, u8)) {
+// `index` is how many stretches of the same kind, first or not, come before this one.
+pub data Found { reach: u8, is_first: Bool, index: Int }
+
+// Reports each stretch that `count` counts, in order.
+pub inline fn Tally.each(self, start: u32, end: u32, position: u8, report: fn(Found)) {
   var at = Int(start)
   while at < end {
     decreases end - at
@@ -77,22 +101,31 @@ pub inline fn Tally.each(self, start: u32, end: u32, position: u8, report: fn(In
       @noted(passed + more + 1, position) == @noted(passed, position)
     })
 
+    at = max(at, (passed + skipped) * spacing)
     stop = min((passed + skipped + 1) * spacing, end)
-    @scan(max(at, (passed + skipped) * spacing), stop, position, report)
+    if at < stop { @scan(at, stop, position, report) }
     at = stop
   }
 }
 
-inline fn Tally.scan(self, start: Int, end: Int, position: u8, report: fn(Int, u8)) {
-  for first in start.round_down(block_size)..end by block_size {
-    block = @bytes[first..first + block_size]
-    var found = masks.bitmask_x64(k => block[k] >= position)
-    found &= u64.max_value() <<% max(start - first, 0)
-    found &= u64.max_value() >> max(first + block_size - end, 0)
-    while found != 0 {
-      k = masks.first_set_bit(found)
-      report(first + k, block[k])
-      found = masks.clear_first_set_bit(found)
+inline fn Tally.scan(self, start: Int, end: Int, position: u8, report: fn(Found)) {
+  lowest = start.round_down(block_size)
+  var earlier = @earlier_firsts[lowest / first_spacing]
+    + @bytes[lowest.round_down(first_spacing)..lowest].count(is_first)
+  for at in lowest..end by block_size {
+    block = @bytes[at..at + block_size]
+    firsts = masks.bitmask_x64(k => is_first(block[k]))
+    var wanted = masks.bitmask_x64(k => reach_of(block[k]) >= position)
+    wanted &= u64.max_value() <<% max(start - at, 0)
+    wanted &= u64.max_value() >> max(at + block_size - end, 0)
+    while wanted != 0 {
+      k = masks.first_set_bit(wanted)
+      firsts_before = earlier + (firsts & ((u64(1) << k) - 1)).count_ones()
+      index = if is_first(block[k]) { firsts_before } else { at + k - firsts_before }
+      report(Found { reach: reach_of(block[k]), is_first: is_first(block[k]), index })
+      wanted = masks.clear_first_set_bit(wanted)
     }
+
+    earlier += firsts.count_ones()
   }
 }

@@ -62,5 +62,3 @@ pub inline fn TimedTrips.add(edit self, number: u32, size: Size, time_at: pure f
   @all.push(TimedTrip { number, first: u32(@seconds.size()) })
   for at in 0..size { @seconds.push(time_at(at)) }
 }
-
-pub fn TimedTrips.into_seconds(take self) -> Seconds { take @seconds }

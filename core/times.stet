@@ -8,17 +8,14 @@
 
 import parallel
 import ./layout { Layout }
-import ./packed { Ascending, Packed, Subset }
+import ./packed { Ascending, Cursor, Packed, Subset }
 import ./records { Records, Visits }
-import ./seconds { Seconds }
-import ./tally { Tally }
+import ./seconds { Seconds, lookahead }
+import ./tally { Tally, byte_for }
 import ./timed { TimedTrips }
 
 // How many stretches are read before a count first looks at whether it has enough.
 const first_batch = 256
-
-// How many passages ahead a loop asks for the seconds that it will read at random.
-const lookahead = 8
 
 // A timed stretch's *rank* is its position in order of number. Nothing here has an item for each
 // road or each untimed stretch, so that a few timed trips take little memory in a large index.
@@ -27,16 +24,21 @@ pub type Times {
   // For each street that has a timed stretch, the number after those of all its stretches.
   street_ends: Ascending,
   reaches: Tally,
-  // For each rank, where the stretch's last segment is among the seconds.
-  lasts: Packed,
+  // Where each stretch's last segment is among the seconds, in order of rank. Trips' seconds are in
+  // the order of their first stretches, so those take a few bits each, and the others over twenty.
+  first_lasts: Ascending,
+  other_lasts: Packed,
   seconds: Seconds,
+  has_blanks: Bool,
 }
+  claim @has_blanks or @seconds.has_times(0, @seconds.size())
 
 pub fn Times.size_in_bytes(self) -> Int {
   @numbers.size_in_bytes()
     + @street_ends.size_in_bytes()
     + @reaches.size_in_bytes()
-    + @lasts.size_in_bytes()
+    + @first_lasts.size_in_bytes()
+    + @other_lasts.size_in_bytes()
     + @seconds.size_in_bytes()
 }
 
@@ -55,42 +57,91 @@ pub fn timed_text(layout: Layout, text: [u32], timed: TimedTrips) -> List<u32> {
   found
 }
 
-data Stretch { number: u32 = 0, last: u32 = 0, reach: u8 = 0 }
+// A timed trip's first entry, and the ranges that it has in the text and in the builder's seconds.
+data Trip { entry: u32, turns: (u32, u32), seconds: (u32, u32) }
+
+data Stretch { number: u32 = 0, last: u32 = 0, reach: u8 = 0, is_first: Bool = false }
 
 // `text` is what `timed_text` returned.
 pub fn Times.new(layout: Layout, records: Records, text: [u32], take timed: TimedTrips) -> Times {
+  trips = sorted_trips(layout, text, timed)
+  (stretches, seconds) = parallel.both_complete(
+    () => sorted_stretches(layout, records, text, trips),
+    () => timed.seconds.reordered(trips.map(trip => trip.seconds)),
+  )
+
+  most = u32(seconds.size() - 1)
+  ((first_lasts, other_lasts), (numbers, street_ends, reaches)) = parallel.both_complete(
+    () => (Ascending(lasts(stretches, true), most), Packed(lasts(stretches, false), most)),
+    () => {
+      var all = stretches.map(stretch => stretch.number)
+      for rank in 1..all.size { all[rank] = max(all[rank], all[rank - 1] + 1) }
+      (
+        Subset(all, layout.stretch_count()),
+        Ascending(ends_of_streets(layout, all), layout.stretch_count()),
+        Tally(stretches.map(stretch => byte_for(stretch.reach, stretch.is_first))),
+      )
+    },
+  )
+
+  has_blanks = not seconds.is_clear(0, seconds.size())
+  Times { numbers, street_ends, reaches, first_lasts, other_lasts, seconds, has_blanks }
+}
+
+// In the order of their first stretches.
+fn sorted_trips(layout: Layout, text: [u32], timed: TimedTrips) -> List<Trip> {
+  var end = 0
+  var trips = List.filled_by(timed.all.size, number => {
+    start = end
+    while not layout.turns[text[end]].is_end() { end += 1 }
+    end += 1
+    Trip {
+      entry: layout.entries.ranks[text[start]],
+      turns: (u32(start), u32(end)),
+      seconds: (
+        timed.all[number].first,
+        timed.all.get(number + 1)?.first else u32(timed.seconds.size()),
+      ),
+    }
+  })
+
+  parallel.sort_by_int(edit trips, trip => Int(trip.entry))
+  trips
+}
+
+// In order of number, with the trips' seconds laid end to end. The sort is stable, so first
+// stretches stay in the order of their trips.
+fn sorted_stretches(layout: Layout, records: Records, text: [u32], trips: [Trip]) -> List<Stretch> {
   // A trip has one more turn than it has stretches.
-  var bounds: List<Int> = [0]
-  for at, number in text {
-    if layout.turns[number].is_end() { bounds.push(at + 1 - bounds.size) }
+  var bounds: List<Int> = [0], firsts: List<u32> = [0]
+  for at, trip in trips {
+    bounds.push(bounds[at] + (trip.turns.1 - trip.turns.0) - 1)
+    firsts.push(firsts[at] + (trip.seconds.1 - trip.seconds.0))
   }
 
-  var stretches = List.filled(text.size - timed.all.size, Stretch {})
-  parallel.parts(edit stretches, bounds, (trip, edit own) => {
-    turns = text[bounds[trip] + trip..][..own.size + 1]
-    trace_trip(layout, records, turns, timed.all[trip].first, edit own)
+  var stretches = List.filled(bounds[trips.size], Stretch {})
+  parallel.parts(edit stretches, bounds, (at, edit own) => {
+    trace_trip(layout, records, text[trips[at].turns.0..trips[at].turns.1], firsts[at], edit own)
   })
 
   parallel.sort_by_int(edit stretches, stretch => Int(stretch.number))
-  var members = stretches.map(stretch => stretch.number)
-  for rank in 1..members.size { members[rank] = max(members[rank], members[rank - 1] + 1) }
-  numbers = Subset(members, layout.stretch_count())
+  stretches
+}
 
-  var ends = List<u32>(), later = members[..]
-  for end in layout.streets.bounds {
-    own = later.find_where(number => number >= layout.stretches_before(end)) else later.size
-    if own == 0 { continue }
-    ends.push(layout.stretches_before(end))
+fn lasts(stretches: [Stretch], are_first: Bool) -> List<u32> {
+  stretches.filter_map(stretch => if stretch.is_first == are_first { stretch.last } else { none })
+}
+
+fn ends_of_streets(layout: Layout, numbers: [u32]) -> List<u32> {
+  var ends = List<u32>(), later = numbers[..]
+  for place in layout.streets.bounds {
+    end = layout.stretches_before(place)
+    own = later.find_where(number => number >= end) else later.size
+    if own > 0 { ends.push(end) }
     later = later[own..]
   }
 
-  street_ends = Ascending(ends, layout.stretch_count())
-
-  var seconds = timed.into_seconds()
-  seconds.shrink_to_fit()
-  lasts = Packed(stretches.map(stretch => stretch.last), u32(seconds.size() - 1))
-  reaches = Tally(stretches.map(stretch => stretch.reach))
-  Times { numbers, street_ends, reaches, lasts, seconds }
+  ends
 }
 
 // Follows a trip's turns through the records, to find its stretches. Its seconds start at `first`.
@@ -106,7 +157,7 @@ simd fn trace_trip(
     (entry, exit) = (layout.turns[turns[at]], layout.turns[turns[at + 1]])
     reach = records.position(exit.from)
     end += u32(reach - records.position(entry.to)) + 1
-    stretch = Stretch { number, last: end - 1, reach }
+    stretch = Stretch { number, last: end - 1, reach, is_first: at == 0 }
     if not exit.is_end() {
       number = records.first_after_turn(number, exit.from, exit.to)
     }
@@ -145,7 +196,7 @@ pub fn Times.count(self, records: Records, visits: Visits, route_size: Size, eno
   claim min(enough, full) <= result <= full
 
   all = @candidates(records, visits)
-  if @seconds.blank_count == 0 { return @count_among(all) }
+  if not @has_blanks { return @count_among(all) }
 
   var count: Size = 0, start = all.start
   while start < all.end and count < enough {
@@ -163,7 +214,7 @@ pub fn Times.count(self, records: Records, visits: Visits, route_size: Size, eno
 // What `count` gives if it doesn't stop short.
 pub spec fn Times.full_count(self, records: Records, visits: Visits, route_size: Size) -> Int {
   if @candidates(records, visits) returns all {
-    if @seconds.blank_count > 0 { return @count_from(all, all.start, route_size) }
+    if @has_blanks { return @count_from(all, all.start, route_size) }
     if @count_among(all) returns count { return count }
   }
 
@@ -199,7 +250,7 @@ simd fn Times.timed_ends(self, candidates: Candidates, route_size: Size) -> List
   }
 
   var ends = @ends(candidates)
-  if @seconds.blank_count == 0 { return ends }
+  if not @has_blanks { return ends }
   var kept = 0
   for at in 0..ends.size {
     if ends.get(at + lookahead) is some(later) { @seconds.prefetch(later - route_size, later) }
@@ -215,9 +266,10 @@ simd fn Times.timed_ends(self, candidates: Candidates, route_size: Size) -> List
 // For each candidate that reaches the position, where its seconds up to and including that one end.
 inline fn Times.ends(self, candidates: Candidates) -> List<Int> {
   Candidates { start, end, position } = candidates
-  var found = List<Int>()
-  @reaches.each(start, end, position, (rank, reach) => {
-    found.push(Int(@lasts.get(rank)) - (reach - position) + 1)
+  var found = List<Int>(), cursor = Cursor()
+  @reaches.each(start, end, position, (tally.Found { reach, is_first, index }) => {
+    last = if is_first { @first_lasts.read(edit cursor, index) } else { @other_lasts.get(index) }
+    found.push(Int(last) - (reach - position) + 1)
   })
 
   found
