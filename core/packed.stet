@@ -85,11 +85,6 @@ pub simd fn Ascending.rank(self, limit: u32) -> u32 {
   u32(first + size.partition_point(at => @lows.get(first + at) < low))
 }
 
-pub simd fn Ascending.get(self, at: Int) -> u32 {
-  var cursor = Cursor()
-  @read(edit cursor, at)
-}
-
 // A place among the marks, and how many numbers come before it.
 pub type Cursor { mark: Int, passed: Int }
 

@@ -21,11 +21,9 @@ test "ascending numbers are read back and ranked exactly, with repeats and gaps"
     (random_numbers(rng.below(33), edit rng) + random_numbers(rng.below(33), edit rng)).sorted()
   most = each(numbers.last() else 0, u32.max_value())
   ascending = Ascending(numbers, most)
-  expect List.filled_by(numbers.size, at => ascending.get(at)) == numbers
-
-  var cursor = Cursor()
-  for at in 0..numbers.size by rng.between(1, 1 << rng.below(9)) {
-    expect ascending.read(edit cursor, at) == numbers[at]
+  for step in [1, rng.between(2, 3 * group_size)] {
+    var cursor = Cursor()
+    for at in 0..numbers.size by step { expect ascending.read(edit cursor, at) == numbers[at] }
   }
 
   for near in numbers + [0, u32(rng.below(1 << 32))] {

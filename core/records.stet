@@ -24,7 +24,6 @@ import ./runs { Offset, Run, Shape }
 
 const header_size = 9
 const exit_size = 14
-const no_table: u32 = 0xffff_ffff
 
 // How many cache lines of some runs are asked for before they're searched.
 const prefetched_lines = 8
@@ -40,8 +39,10 @@ type Summary {
   // How many stretches include the segment, and how many began at or before its place.
   visit_count: u32 = 0,
   entered: u32 = 0,
-  // The number of its street's table, or `no_table`, and where it is in its street.
-  table: u32 = no_table,
+  // The number of its street's table. If there's none, this is the complement of the number of the
+  // street's first stretch, which the index's capacity makes too large to be a table's.
+  table: u32 = u32.max_value(),
+  // Where it is in its street.
   position: u8 = 0,
   // The two parts of where its record starts.
   start_high: u8 = 0,
@@ -52,6 +53,12 @@ inline fn Summary.start(self) -> Offset { (Int(@start_high) << 32) + @start_low 
 
 // Where a segment that was driven is in its street.
 pub inline fn Records.position(self, segment: Segment) -> u8 { @summaries[segment].position }
+
+// The number of the first stretch in the street of a segment that was driven.
+pub inline fn Records.first_in_street(self, segment: Segment) -> u32 {
+  table = @summaries[segment].table
+  @tables.get(table)?.first else ~table
+}
 
 pub inline fn Records.prefetch_summary(self, segment: Segment) { @summaries.prefetch(segment) }
 

@@ -21,8 +21,6 @@ const first_batch = 256
 // road or each untimed stretch, so that a few timed trips take little memory in a large index.
 pub type Times {
   numbers: Subset,
-  // For each street that has a timed stretch, the number after those of all its stretches.
-  street_ends: Ascending,
   reaches: Tally,
   // Where each stretch's last segment is among the seconds, in order of rank. Trips' seconds are in
   // the order of their first stretches, so those take a few bits each, and the others over twenty.
@@ -35,7 +33,6 @@ pub type Times {
 
 pub fn Times.size_in_bytes(self) -> Int {
   @numbers.size_in_bytes()
-    + @street_ends.size_in_bytes()
     + @reaches.size_in_bytes()
     + @first_lasts.size_in_bytes()
     + @other_lasts.size_in_bytes()
@@ -71,21 +68,16 @@ pub fn Times.new(layout: Layout, records: Records, text: [u32], take timed: Time
   )
 
   most = u32(seconds.size() - 1)
-  ((first_lasts, other_lasts), (numbers, street_ends, reaches)) = parallel.both_complete(
+  ((first_lasts, other_lasts), (numbers, reaches)) = parallel.both_complete(
     () => (Ascending(lasts(stretches, true), most), Packed(lasts(stretches, false), most)),
     () => {
-      var all = stretches.map(stretch => stretch.number)
-      for rank in 1..all.size { all[rank] = max(all[rank], all[rank - 1] + 1) }
-      (
-        Subset(all, layout.stretch_count()),
-        Ascending(ends_of_streets(layout, all), layout.stretch_count()),
-        Tally(stretches.map(stretch => byte_for(stretch.reach, stretch.is_first))),
-      )
+      bytes = stretches.map(stretch => byte_for(stretch.reach, stretch.is_first))
+      (Subset(distinct_numbers(stretches), layout.stretch_count()), Tally(bytes))
     },
   )
 
   has_blanks = not seconds.is_clear(0, seconds.size())
-  Times { numbers, street_ends, reaches, first_lasts, other_lasts, seconds, has_blanks }
+  Times { numbers, reaches, first_lasts, other_lasts, seconds, has_blanks }
 }
 
 // In the order of their first stretches.
@@ -132,16 +124,11 @@ fn lasts(stretches: [Stretch], are_first: Bool) -> List<u32> {
   stretches.filter_map(stretch => if stretch.is_first == are_first { stretch.last } else { none })
 }
 
-fn ends_of_streets(layout: Layout, numbers: [u32]) -> List<u32> {
-  var ends = List<u32>(), later = numbers[..]
-  for place in layout.streets.bounds {
-    end = layout.stretches_before(place)
-    own = later.find_where(number => number >= end) else later.size
-    if own > 0 { ends.push(end) }
-    later = later[own..]
-  }
-
-  ends
+// Stretches with the same whole history were all traced to the first of their numbers.
+fn distinct_numbers(stretches: [Stretch]) -> List<u32> {
+  var numbers = stretches.map(stretch => stretch.number)
+  for rank in 1..numbers.size { numbers[rank] = max(numbers[rank], numbers[rank - 1] + 1) }
+  numbers
 }
 
 // Follows a trip's turns through the records, to find its stretches. Its seconds start at `first`.
@@ -176,8 +163,7 @@ fn Times.candidates(self, records: Records, visits: Visits) -> Candidates {
   if visits.count == 0 { return Candidates { start: 0, end: 0, position: 0 } }
 
   // The visits of a route that has no turn start at 0, which takes in the earlier streets.
-  earlier = if visits.start == 0 { @street_ends.rank(visits.end) } else { 0 }
-  start = if earlier == 0 { visits.start } else { @street_ends.get(earlier - 1) }
+  start = max(visits.start, records.first_in_street(visits.segment))
   Candidates {
     start: @numbers.rank(start),
     end: @numbers.rank(visits.end),

@@ -23,7 +23,7 @@ pub simd fn write(layout: Layout, district: District, exits: [u32]) -> Written {
 
     exit_bounds = layout.exits.bounds[start..end + 1]
     run_count = taken.runs(exit_bounds[0], exit_bounds[end - start]).size
-    var table = no_table
+    var table = ~first
     if end - start > 1 and last - first <= max_stretches_per_run * run_count {
       own = reaches_of(
         exits[first - district.stretches.0..last - district.stretches.0],
@@ -139,7 +139,7 @@ pub fn Records.new(segment_count: Size, districts: [Written]) -> Records {
     offset = bounds[number]
     for (segment, summary) in written.summaries {
       summaries[segment] = summary.starting_at(offset + summary.start())
-      if summary.table != no_table { summaries[segment].table += u32(tables.size) }
+      if summary.table < written.tables.size { summaries[segment].table += u32(tables.size) }
     }
 
     for table in written.tables { tables.push(Table { ..table, at: offset + table.at }) }
