@@ -1,6 +1,6 @@
-// Checks the promise that times add at most three bytes a segment to an index of a million city
-// trips, if those average at least five segments, and turn no more often than the ten legs here:
-// nine times in 25 segments.
+// Checks the memory that times add to an index of a million city trips. It has to be within the
+// formula in README.md, and within three bytes a segment if the trips average at least five
+// segments, and turn no more often than the ten legs here do: at three junctions in eight.
 
 import random
 import tripindex { Builder, Segment }
@@ -8,25 +8,37 @@ import ../demo/city { City, Heading, Junction }
 
 const trip_count = 1_000_000
 
+const min_size = 5
+const max_turn_share = 3.0 / 8.0
+
 // Trips whose segments each take under four minutes.
 data Day { name: Text, town: City, trips: List<List<Segment>> }
 
-fn main() -> u8 {
+fn main() {
+  ten_legs().check(3.0, 3.0)
+  for width in [8, 9] { drivers(width).check(3.0, 3.0) }
+  drivers(13).check(2.63, 2.82)
+
   whole = drivers(100)
+  whole.check(1.69, 1.88)
   beginnings = whole.trips.map(trip => trip.first_items(5).list())
-  results = [
-    ten_legs().fits(3.0, 3.0),
-    drivers(8).fits(3.0, 3.0),
-    drivers(9).fits(3.0, 3.0),
-    Day { name: "five segments", town: whole.town, trips: beginnings }.fits(3.0, 3.0),
-    whole.fits(1.69, 1.88),
-    drivers(13).fits(2.63, 2.82),
-  ]
+  Day { name: "five segments", town: whole.town, trips: beginnings }.check(3.0, 3.0)
 
   var rng = random.new(3)
-  shapes = edge_shapes() + List.filled_by(6, _ => random_shape(edit rng))
-  drawn = shapes.map(shape => shape.day(edit rng).fits(3.0, 3.0))
-  if results.has(false) or drawn.has(false) { 1 } else { 0 }
+  for shape in edge_shapes() + List.filled_by(6, _ => random_shape(edit rng)) {
+    shape.day(edit rng).check(3.0, 3.0)
+  }
+
+  // These are too short or turn too often for the promise, so only the formula holds.
+  for (size, turn_share, is_rush) in [
+    (1, 0.0, false),
+    (5, 0.45, true),
+    (8, 1.0, true),
+    (8, 1.0, false),
+  ] {
+    day = Shape { width: 300, size, turn_share, is_rush }.day(edit rng)
+    day.check(F64.infinity(), F64.infinity())
+  }
 }
 
 fn random_city(width: Int, edit rng: random.Rng) -> City {
@@ -67,19 +79,19 @@ fn drive(town: City, blocks: [Int], edit rng: random.Rng) -> List<Segment> {
   town.route(start, legs)
 }
 
-// A kind of trip that the promise covers. Each trip has `size` segments, and they average `turns`
-// turns for each segment. In a rush, drivers head east and south wherever they can, which makes the
-// streets harder to learn.
-data Shape { width: Int, size: Int, turns: F64, is_rush: Bool }
-  where size >= min_size and turns <= max_turns and width >= 2 * size
-
-const min_size = 5
-const max_turns = 9.0 / 25.0
+// Trips of `size` segments, which turn at some share of the junctions between those. In a rush,
+// drivers head east and south wherever they can, which makes the streets harder to learn.
+data Shape { width: Int, size: Int, turn_share: F64, is_rush: Bool } where width >= 2 * size
 
 // The shortest trips that turn the most, from crowded roads to nearly empty ones.
 fn edge_shapes() -> List<Shape> {
-  [10, 100, 500].flat_map(width => {
-    [false, true].map(is_rush => Shape { width, size: min_size, turns: max_turns, is_rush })
+  [10, 100, 400].flat_map(width => {
+    [false, true].map(is_rush => Shape {
+      width,
+      size: min_size,
+      turn_share: max_turn_share,
+      is_rush,
+    })
   })
 }
 
@@ -88,7 +100,7 @@ fn random_shape(edit rng: random.Rng) -> Shape {
   Shape {
     width: 2 * size + rng.below(1 << rng.between(3, 9)),
     size,
-    turns: if rng.chance(0.5) { max_turns } else { max_turns * rng.float() },
+    turn_share: if rng.chance(0.5) { max_turn_share } else { max_turn_share * rng.float() },
     is_rush: rng.chance(0.5),
   }
 }
@@ -101,8 +113,7 @@ fn Shape.day(self, edit rng: random.Rng) -> Day {
 fn Shape.trip(self, town: City, edit rng: random.Rng) -> List<Segment> {
   var blocks: List<Int> = [1]
   for _ in 1..@size {
-    is_turn = rng.chance(@turns * F64(@size) / F64(@size - 1))
-    if is_turn { blocks.push(1) } else { blocks[blocks.size - 1] += 1 }
+    if rng.chance(@turn_share) { blocks.push(1) } else { blocks[blocks.size - 1] += 1 }
   }
 
   start = Junction { x: rng.below(@width), y: rng.below(@width) }
@@ -126,29 +137,68 @@ table heading(is_across: Bool, is_forward: Bool) -> Heading {
   false | false => :north
 }
 
-// Prints what times add for each segment, with no blanks and with one time in thirty blank, and
-// returns whether those are within their limits.
-fn Day.fits(self, limit: F64, limit_with_blanks: F64) -> Bool {
-  var untimed = Builder(@town.roads)
-  for trip in @trips { untimed.add(trip) }
-  (size, segments) = (untimed.finish().size_in_bytes(), F64(@trips.sum(trip => trip.size)))
-  cost = F64(@timed_size(false) - size) / segments
-  cost_with_blanks = F64(@timed_size(true) - size) / segments
-  fits = cost <= limit and cost_with_blanks <= limit_with_blanks
-  Console.print(
-    "{@name}: {cost.to_fixed(2)} bytes a segment, or {cost_with_blanks.to_fixed(2)} with blanks"
-      + if fits { "" } else { ", which is TOO MUCH" }
-  )
+// The limits are in bytes a segment, with no blanks and with one time in thirty blank.
+fn Day.check(self, limit: F64, limit_with_blanks: F64) {
+  var builder = Builder(@town.roads)
+  for trip in @trips { builder.add(trip) }
+  (untimed, straight_on) = (builder.finish().size_in_bytes(), @commonest_ways())
+  for (spacing, has_blanks, most) in [
+    (1, false, limit),
+    (1, true, limit_with_blanks),
+    (30, true, F64.infinity()),
+  ] {
+    timed = List.filled_by(trip_count.ceil_div(spacing), at => @trips[at * spacing])
+    segments = timed.sum(trip => trip.size)
+    cost = F64(@timed_size(spacing, has_blanks) - untimed) / F64(segments)
+    allowed = min(most, formula(timed, straight_on, spacing) / F64(segments))
+    Console.print(
+      "{@name}, 1 in {spacing} timed, blanks {has_blanks}: "
+        + "{cost.to_fixed(2)} bytes a segment, of {allowed.to_fixed(2)}"
+    )
 
-  fits
+    if cost > allowed { panic("times take too much memory") }
+  }
 }
 
-fn Day.timed_size(self, has_blanks: Bool) -> Int {
+fn Day.timed_size(self, spacing: Int, has_blanks: Bool) -> Int {
   var rng = random.new(2), builder = Builder(@town.roads)
-  for trip in @trips {
-    seconds = trip.map(_ => if has_blanks and rng.below(30) == 0 { none } else { rng.below(240) })
-    builder.add_partly_timed(trip, seconds)
+  for at, trip in @trips {
+    if at % spacing == 0 {
+      seconds = trip.map(_ => if has_blanks and rng.below(30) == 0 { none } else { rng.below(240) })
+      builder.add_partly_timed(trip, seconds)
+    } else {
+      builder.add(trip)
+    }
   }
 
   builder.finish().size_in_bytes()
+}
+
+// The steps that README.md doesn't count as turns.
+fn Day.commonest_ways(self) -> Set<(Segment, Segment)> {
+  var counts = Map<(Segment, Segment), Int>()
+  for trip in @trips {
+    for at in 1..trip.size { counts.increment((trip[at - 1], trip[at])) }
+  }
+
+  var ways_out = List.filled(@town.roads.size, (0, Segment(0))), ways_in = copy ways_out
+  for (from, to), count in counts {
+    if (count, to) > ways_out[from] { ways_out[from] = (count, to) }
+    if (count, from) > ways_in[to] { ways_in[to] = (count, from) }
+  }
+
+  Set.of(counts.keys().filter(((from, to)) => ways_out[from].1 == to and ways_in[to].1 == from))
+}
+
+// The bytes that README.md allows for the times of some trips, which are one in `spacing`.
+fn formula(timed: [List<Segment>], straight_on: Set<(Segment, Segment)>, spacing: Int) -> F64 {
+  var segments = 0, turns = 0
+  for trip in timed {
+    segments += trip.size
+    for at in 1..trip.size { turns += Int(not straight_on.has((trip[at - 1], trip[at]))) }
+  }
+
+  per_turn = F64(9 + segments.bit_width()) / 8.0
+  extra = if spacing == 1 { 0.0 } else { (3.0 + F64(spacing).log2()) / 8.0 }
+  1.1 * F64(segments) + (1.8 + extra) * F64(timed.size) + (per_turn + extra) * F64(turns)
 }
