@@ -30,20 +30,23 @@ pub type Seconds {
   // Every time that was pushed.
   pub readonly all: ProofOnly<List<Int?>> = proof_only([]),
 }
-  claim @bytes.size == @all.size and every at, time in @all { @bytes[at] == byte_of(time) }
-  claim @excesses.size == long_count(@all)
-  claim every at, time in @all {
-    if (time else 0) >= full_byte {
-      long_count(@all[..at]) < @excesses.size
-        and @excesses[long_count(@all[..at])] == (time else 0) - full_byte
-    }
-  }
-  claim @checkpoints.size == @all.size / spacing and every number, checkpoint in @checkpoints {
-    passed = @all[..(number + 1) * spacing]
+  claim stores(@bytes, @excesses, @all)
+  claim @checkpoints.size == @all.size / spacing and are_right(@checkpoints, @all)
+
+spec fn stores(bytes: [u8], excesses: [u32], times: [Int?]) -> Bool {
+  bytes.size == times.size
+    and (every at, time in times { bytes[at] == byte_of(time) })
+    and excesses == excesses_of(times)
+}
+
+spec fn are_right(checkpoints: [Checkpoint], times: [Int?]) -> Bool {
+  checkpoints.size * spacing <= times.size and every number, checkpoint in checkpoints {
+    passed = times[..(number + 1) * spacing]
     checkpoint.total == sum_of(passed)
       and checkpoint.excess_count == long_count(passed)
       and checkpoint.blank_count == blanks_in(passed)
   }
+}
 
 spec fn byte_of(time: Int?) -> Int {
   seconds = time else return blank_byte
@@ -53,6 +56,10 @@ spec fn byte_of(time: Int?) -> Int {
 spec fn sum_of(times: [Int?]) -> Int { times.sum(time => time else 0) }
 
 spec fn long_count(times: [Int?]) -> Int { times.count(time => (time else 0) >= full_byte) }
+
+spec fn excesses_of(times: [Int?]) -> [Int] {
+  times.filter(time => (time else 0) >= full_byte).map(time => (time else 0) - full_byte)
+}
 
 spec fn blanks_in(times: [Int?]) -> Int { times.count(time => time is none) }
 
@@ -75,12 +82,27 @@ pub inline fn Seconds.push(edit self, time: Int?) {
   @all = proof_only(@all + [time])
   @bytes.push(if time is some(seconds) { u8(min(seconds, full_byte)) } else { blank_byte })
   if time is some(seconds) and seconds >= full_byte { @excesses.push(u32(seconds - full_byte)) }
-  if @bytes.size % spacing == 0 { add_checkpoint(edit @checkpoints, @bytes, @excesses) }
+  if @bytes.size % spacing == 0 { add_checkpoint(edit @checkpoints, @bytes, @excesses, @all) }
 }
 
-simd fn add_checkpoint(edit checkpoints: List<Checkpoint>, bytes: [u8], excesses: [u32]) {
+simd fn add_checkpoint(
+  edit checkpoints: List<Checkpoint>,
+  bytes: [u8],
+  excesses: [u32],
+  times: ProofOnly<List<Int?>>,
+) {
+  proved require stores(bytes, excesses, times) and are_right(checkpoints, times)
+  claim checkpoints.size == old checkpoints.size + 1 and are_right(checkpoints, times)
+
   last = checkpoints.last() else Checkpoint {}
   since = bytes[checkpoints.size * spacing..(checkpoints.size + 1) * spacing]
+  proof adds_up(
+    bytes,
+    excesses,
+    times,
+    checkpoints.size * spacing,
+    (checkpoints.size + 1) * spacing,
+  )
   blanks = since.count(byte => byte == blank_byte)
   excess_count = last.excess_count + u32(since.count(byte => byte == full_byte))
   total = last.total
@@ -107,15 +129,24 @@ pub simd fn Seconds.reordered(self, ranges: [(u32, u32)]) -> Seconds {
   bytes.reserve_exact(@bytes.size)
   excesses.reserve_exact(@excesses.size)
   for at, (start, end) in ranges {
+    invariant stores(bytes, excesses, gathered(@all, ranges[..at]))
+
     if ranges.get(at + lookahead) is some(later) { @prefetch(later.0, later.1) }
     bytes.extend(@bytes[start..end])
+    proof adds_up(@bytes, @excesses, @all, start, end)
     if not @excesses.is_empty() { excesses.extend(@excesses_in(start, end)) }
   }
 
   var checkpoints = List<Checkpoint>()
   checkpoints.reserve_exact(@checkpoints.size)
-  for _ in 0..bytes.size / spacing { add_checkpoint(edit checkpoints, bytes, excesses) }
-  Seconds { bytes, excesses, checkpoints, all: proof_only(gathered(@all, ranges)) }
+  spec all = gathered(@all, ranges)
+  for number in 0..bytes.size / spacing {
+    invariant checkpoints.size == number and are_right(checkpoints, all)
+
+    add_checkpoint(edit checkpoints, bytes, excesses, proof_only(all))
+  }
+
+  Seconds { bytes, excesses, checkpoints, all: proof_only(all) }
 }
 
 // Asks for the first of what `between` and `is_clear` will read for a range.
@@ -167,6 +198,7 @@ inline fn Seconds.add_up(self, start: Int, end: Int) -> Int {
   require 0 <= start <= end <= @size()
   claim if @has_times(start, end) { result == sum_of(@all[start..end]) }
 
+  proof adds_up(@bytes, @excesses, @all, start, end)
   own = @bytes[start..end]
   sum = own.sum(byte => Int(byte))
   if not own.has(full_byte) { return sum }
@@ -175,7 +207,9 @@ inline fn Seconds.add_up(self, start: Int, end: Int) -> Int {
 
 inline fn Seconds.excesses_in(self, start: Int, end: Int) -> [u32] {
   require 0 <= start <= end <= @size()
+  claim result == excesses_of(@all[start..end])
 
+  proof adds_up(@bytes, @excesses, @all, start, end)
   @excesses[@excesses_before(start)..][..@bytes[start..end].count(byte => byte == full_byte)]
 }
 
@@ -184,6 +218,40 @@ inline fn Seconds.excesses_before(self, end: Int) -> Int {
   claim result == long_count(@all[..end])
 
   passed = end / spacing
+  proof adds_up(@bytes, @excesses, @all, passed * spacing, end)
   checkpoint = if passed == 0 { Checkpoint {} } else { @checkpoints[passed - 1] }
   checkpoint.excess_count + @bytes[passed * spacing..end].count(byte => byte == full_byte)
+}
+
+// A range's times are its bytes, less its blanks, plus the excesses that were pushed with them.
+proof fn adds_up(bytes: [u8], excesses: [u32], times: [Int?], start: Int, end: Int) {
+  require stores(bytes, excesses, times), 0 <= start <= end <= times.size
+
+  spec first = long_count(times[..start])
+  spec last = long_count(times[..end])
+  claim last == first + bytes[start..end].count(byte => byte == full_byte)
+  claim last <= excesses.size and excesses[first..last] == excesses_of(times[start..end])
+  claim blanks_in(times[start..end]) == bytes[start..end].count(byte => byte == blank_byte)
+  claim sum_of(times[start..end])
+    == bytes[start..end].sum(byte => Int(byte))
+      - blanks_in(times[start..end]) * blank_byte
+      + excesses[first..last].sum(excess => Int(excess))
+
+  prove times == times[..start] + times[start..end] + times[end..]
+  prove excesses
+    == excesses_of(times[..start]) + excesses_of(times[start..end]) + excesses_of(times[end..])
+  all_adds_up(bytes[start..end], times[start..end])
+}
+
+proof fn all_adds_up(bytes: [u8], times: [Int?]) {
+  require bytes.size == times.size, every at, time in times { bytes[at] == byte_of(time) }
+  decreases times.size
+  claim long_count(times) == bytes.count(byte => byte == full_byte)
+  claim blanks_in(times) == bytes.count(byte => byte == blank_byte)
+  claim sum_of(times)
+    == bytes.sum(byte => Int(byte)) - blanks_in(times) * blank_byte + excesses_of(times).sum()
+
+  if times.size > 0 {
+    all_adds_up(bytes[..times.size - 1], times[..times.size - 1])
+  }
 }

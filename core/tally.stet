@@ -28,23 +28,43 @@ type Checkpoint = [u32; max_street_size]
 
 pub type Tally {
   // A byte for each stretch, and then zeros to fill the last block.
-  bytes: List<u8>,
+  pub readonly bytes: List<u8>,
   // There's one after each `spacing` bytes.
   checkpoints: List<Checkpoint>,
   // For each `first_spacing` bytes, how many first stretches come before them.
   earlier_firsts: List<u32>,
 }
+  claim are_right(@checkpoints, @bytes)
+
+spec fn reaching(bytes: [u8], position: Int) -> Int { bytes.count(byte => byte / 2 >= position) }
+
+spec fn are_right(checkpoints: [Checkpoint], bytes: [u8]) -> Bool {
+  checkpoints.size * spacing <= bytes.size and every number, checkpoint in checkpoints {
+    every position in 0..max_street_size {
+      checkpoint[position] == reaching(bytes[..(number + 1) * spacing], position)
+    }
+  }
+}
 
 // It's given each stretch's byte.
 pub simd fn Tally.new(given: [u8]) -> Tally {
+  claim given.is_prefix_of(result.bytes)
+
   var bytes = List.filled(given.size.round_up(block_size), u8(0))
   bytes[..given.size].copy_from(given)
 
   var checkpoints = List<Checkpoint>(), stopped = [u32(0); max_street_size]
   for number in 0..bytes.size / spacing {
-    for byte in bytes[number * spacing..(number + 1) * spacing] { stopped[reach_of(byte)] += 1 }
-    var checkpoint = stopped
-    for position in reverse 1..max_street_size { checkpoint[position - 1] += checkpoint[position] }
+    invariant checkpoints.size == number and are_right(checkpoints, bytes)
+    invariant has_counts(stopped, bytes[..number * spacing])
+
+    for at in number * spacing..(number + 1) * spacing {
+      invariant has_counts(stopped, bytes[..at])
+
+      stopped[reach_of(bytes[at])] += 1
+    }
+
+    checkpoint = counts_from(stopped, proof_only(bytes[..(number + 1) * spacing].list()))
     checkpoints.push(checkpoint)
   }
 
@@ -58,6 +78,37 @@ pub simd fn Tally.new(given: [u8]) -> Tally {
   Tally { bytes, checkpoints, earlier_firsts }
 }
 
+spec fn has_counts(stopped: [u32], bytes: [u8]) -> Bool {
+  stopped.size == max_street_size and every reach in 0..max_street_size {
+    stopped[reach] == bytes.count(byte => byte / 2 == reach)
+  }
+}
+
+// `stopped` says how many stretches have each reach.
+fn counts_from(stopped: [u32], bytes: ProofOnly<List<u8>>) -> Checkpoint {
+  proved require has_counts(stopped, bytes)
+  claim every position in 0..max_street_size { result[position] == reaching(bytes, position) }
+
+  var checkpoint = [u32(0); max_street_size], total: u32 = 0
+  for position in reverse 0..max_street_size {
+    invariant total == reaching(bytes, position)
+    invariant every later in position..max_street_size {
+      checkpoint[later] == reaching(bytes, later)
+    }
+
+    proof reaching_one_less(bytes, position)
+    total += stopped[position]
+    checkpoint[position] = total
+  }
+
+  checkpoint
+}
+
+proof fn reaching_one_less(bytes: [u8], position: Int) {
+  claim reaching(bytes, position)
+    == reaching(bytes, position + 1) + bytes.count(byte => byte / 2 == position)
+}
+
 pub fn Tally.size_in_bytes(self) -> Int {
   @bytes.size + 4 * max_street_size * @checkpoints.size + 4 * @earlier_firsts.size
 }
@@ -68,6 +119,9 @@ inline fn count_reaching(bytes: [u8], position: u8) -> Int {
 
 // How many of the stretches with ranks from `start` up to `end` reach a position.
 pub simd fn Tally.count(self, start: u32, end: u32, position: u8) -> Int {
+  require start <= end <= @bytes.size, position < max_street_size
+  claim result == reaching(@bytes[start..end], position)
+
   if position == 0 { return end - start }
   if end - start <= spacing / 2 { return count_reaching(@bytes[start..end], position) }
   @before(end, position) - @before(start, position)
@@ -75,6 +129,8 @@ pub simd fn Tally.count(self, start: u32, end: u32, position: u8) -> Int {
 
 // Counts forward or backward from the nearest checkpoint.
 inline fn Tally.before(self, end: Int, position: u8) -> Int {
+  claim result == reaching(@bytes[..end], position)
+
   nearest = min((end + spacing / 2) / spacing, @checkpoints.size)
   at = nearest * spacing
   between = count_reaching(@bytes[min(at, end)..max(at, end)], position)
