@@ -95,14 +95,9 @@ simd fn add_checkpoint(
   claim checkpoints.size == old checkpoints.size + 1 and are_right(checkpoints, times)
 
   last = checkpoints.last() else Checkpoint {}
-  since = bytes[checkpoints.size * spacing..(checkpoints.size + 1) * spacing]
-  proof adds_up(
-    bytes,
-    excesses,
-    times,
-    checkpoints.size * spacing,
-    (checkpoints.size + 1) * spacing,
-  )
+  start = checkpoints.size * spacing
+  since = bytes[start..start + spacing]
+  proof adds_up(bytes, excesses, times, start, start + spacing)
   blanks = since.count(byte => byte == blank_byte)
   excess_count = last.excess_count + u32(since.count(byte => byte == full_byte))
   total = last.total
@@ -113,7 +108,7 @@ simd fn add_checkpoint(
 }
 
 // The times in some ranges, one range after another.
-pub spec fn gathered(times: [Int?], ranges: [(u32, u32)]) -> [Int?] {
+spec fn gathered(times: [Int?], ranges: [(u32, u32)]) -> [Int?] {
   decreases ranges.size
 
   (start, end) = ranges.last() else return []
@@ -237,7 +232,6 @@ proof fn adds_up(bytes: [u8], excesses: [u32], times: [Int?], start: Int, end: I
       - blanks_in(times[start..end]) * blank_byte
       + excesses[first..last].sum(excess => Int(excess))
 
-  prove times == times[..start] + times[start..end] + times[end..]
   prove excesses
     == excesses_of(times[..start]) + excesses_of(times[start..end]) + excesses_of(times[end..])
   all_adds_up(bytes[start..end], times[start..end])

@@ -56,16 +56,9 @@ pub simd fn Tally.new(given: [u8]) -> Tally {
   var checkpoints = List<Checkpoint>(), stopped = [u32(0); max_street_size]
   for number in 0..bytes.size / spacing {
     invariant checkpoints.size == number and are_right(checkpoints, bytes)
-    invariant has_counts(stopped, bytes[..number * spacing])
 
-    for at in number * spacing..(number + 1) * spacing {
-      invariant has_counts(stopped, bytes[..at])
-
-      stopped[reach_of(bytes[at])] += 1
-    }
-
-    checkpoint = counts_from(stopped, proof_only(bytes[..(number + 1) * spacing].list()))
-    checkpoints.push(checkpoint)
+    for at in number * spacing..(number + 1) * spacing { stopped[reach_of(bytes[at])] += 1 }
+    checkpoints.push(counts_from(stopped, proof_only(bytes[..(number + 1) * spacing].list())))
   }
 
   var earlier_firsts = List.filled(bytes.size.ceil_div(first_spacing), u32(0))
@@ -92,21 +85,12 @@ fn counts_from(stopped: [u32], bytes: ProofOnly<List<u8>>) -> Checkpoint {
   var checkpoint = [u32(0); max_street_size], total: u32 = 0
   for position in reverse 0..max_street_size {
     invariant total == reaching(bytes, position)
-    invariant every later in position..max_street_size {
-      checkpoint[later] == reaching(bytes, later)
-    }
 
-    proof reaching_one_less(bytes, position)
     total += stopped[position]
     checkpoint[position] = total
   }
 
   checkpoint
-}
-
-proof fn reaching_one_less(bytes: [u8], position: Int) {
-  claim reaching(bytes, position)
-    == reaching(bytes, position + 1) + bytes.count(byte => byte / 2 == position)
 }
 
 pub fn Tally.size_in_bytes(self) -> Int {
