@@ -114,3 +114,32 @@ test "a piece holds together with exactly the minimum, however many passages hav
     TimedPiece { start: 1, end: 2, count: 1000, is_thin: true, time: 1 },
   ]
 }
+
+test "a segment that's always blank leaves a journey with no total" {
+  var builder = Builder(block_roads())
+  for _ in 0..5 { builder.add_partly_timed([0, 1, 2], [10, none, 30]) }
+  index = builder.finish()
+  expect index.follow([0, 1, 2]).count() == 5 and index.follow([0, 1, 2]).timed_count() == 0
+
+  estimate = index.estimate([0, 1, 2], 2, 50)
+  expect estimate.total is none
+  expect estimate.pieces == [
+    TimedPiece { start: 0, end: 1, count: 5, is_thin: false, time: 10 },
+    TimedPiece { start: 1, end: 2, count: 0, is_thin: true, time: none },
+    TimedPiece { start: 2, end: 3, count: 5, is_thin: false, time: 30 },
+  ]
+}
+
+test "a minimum of 0 may give no total where a minimum of 1 gives one" {
+  var builder = Builder(block_roads())
+  builder.add_partly_timed([0, 1, 2], [10, none, 30])
+  builder.add_partly_timed([0, 1, 2], [none, 20, 30])
+  index = builder.finish()
+
+  first = TimedPiece { start: 0, end: 1, count: 1, is_thin: false, time: 10 }
+  second = TimedPiece { start: 1, end: 3, count: 1, is_thin: false, time: 50 }
+  expect index.estimate([0, 1, 2], 1, 50) == Estimate { pieces: [first, second], total: 60 }
+
+  whole = TimedPiece { start: 0, end: 3, count: 0, is_thin: false, time: none }
+  expect index.estimate([0, 1, 2], 0, 50) == Estimate { pieces: [whole], total: none }
+}

@@ -31,3 +31,15 @@ test "so is that of an index with no trips" {
   index = loops(each(0, 1, 1000), []).index()
   expect index.size_in_bytes() == bytes_to_copy(index)
 }
+
+test "so is that of thousands of timed trips, which is the same in any order" {
+  var rng = random.new(each(0..6))
+  world = commuter_world(edit rng, 8000, 1)
+  var trips = world.timed_trips(true, edit rng)
+  index = timed_index(world.roads, trips)
+  rng.shuffle(edit trips)
+  other = timed_index(world.roads, trips)
+  expect index.size_in_bytes() == bytes_to_copy(index)
+  expect other.size_in_bytes() == bytes_to_copy(other)
+  expect index.size_in_bytes() == other.size_in_bytes()
+}
