@@ -164,16 +164,29 @@ pub inline fn Seconds.is_clear(self, start: Int, end: Int) -> Bool {
   require 0 <= start <= end <= @size()
   claim result == @has_times(start, end)
 
-  if end <= start + window_size <= @size() {
-    window = @bytes[start..start + window_size]
-    return masks.bitmask_x32(k => window[k] == blank_byte).trailing_zeros() >= end - start
-  }
-
-  if end - start <= spacing { return not @bytes[start..end].has(blank_byte) }
+  if end - start <= spacing { return not has_blank(@bytes, start, end) }
   (first, last) = (start / spacing + 1, end / spacing)
   @checkpoints[first - 1].blank_count == @checkpoints[last - 1].blank_count
-    and not @bytes[start..first * spacing].has(blank_byte)
-    and not @bytes[last * spacing..end].has(blank_byte)
+    and not has_blank(@bytes, start, first * spacing)
+    and not has_blank(@bytes, last * spacing, end)
+}
+
+// This reads past the end if it can, which is faster than stopping there.
+inline fn has_blank(bytes: [u8], start: Int, end: Int) -> Bool {
+  require 0 <= start <= end <= bytes.size
+  claim result == bytes[start..end].has(blank_byte)
+
+  var at = start
+  while at + window_size <= bytes.size {
+    invariant start <= at <= end and not bytes[start..at].has(blank_byte)
+
+    window = bytes[at..at + window_size]
+    clear = masks.bitmask_x32(k => window[k] == blank_byte).trailing_zeros()
+    if at + window_size >= end or clear < window_size { return at + clear < end }
+    at += window_size
+  }
+
+  bytes[at..end].has(blank_byte)
 }
 
 // Adds up the seconds from position `start` up to `end`, if none of them is blank.
