@@ -64,6 +64,12 @@ builder.add_partly_timed([0, 1, 2], [10, none, 30])
 
 That trip gives route 0 the time 10 and route 2 the time 30. It gives no time to a route that includes segment 1, but still counts as a passage there. A time of 0 is an ordinary time, and not a blank.
 
+Blanks have four effects that may surprise you:
+- **A passage that includes a blank counts as a passage, but isn't timed.** So it's in `count`, next turns and `divide`, but not in `timed_count`, `times`, percentiles or an estimate's counts.
+- **A journey may have no total.** A segment that every trip leaves blank, such as a depot's, has no time, so no estimate through it has a total. A minimum of 0 can do the same, since it makes the whole route one piece, even if every passage of it has a blank.
+- **One blank may slow questions about times throughout the index,** because passages then have to be read to be counted.
+- **An estimate may take seconds for many laps that each have a blank.** For 10,000 trips of 50 laps of 20 segments, that of a whole trip takes 0.5 to 1.4 s, depending on the machine.
+
 The demo simulates 20,000 timed trips in a small city, draws a route's pieces on a map, and shows its estimate:
 
     stet build demo/main.stet -o tmp/demo && tmp/demo
@@ -100,9 +106,9 @@ Most steps of a trip go straight on, so the index does no work for those:
 - A car keeps its number all along a street. So a record only has runs for the cars that turned off or ended, and going straight on leaves a range as it is.
 - A street also has a table of how far each car drove along it, which says at once how many of a range are left (core/reaches.stet). It takes two fifths of the index, and makes questions about five times faster. It's left out where trips repeat so much that it would dwarf the runs.
 
-Times are kept apart from the records. Each timed trip's seconds stay in the order that it drove them, in a byte each, with a running total now and then (core/seconds.stet). For each street that the trip drove, a list has the car's number there and where its seconds are (core/times.stet). So a route's range of cars leads straight to its timed passages, and each time is the difference of two totals.
+Times are kept apart from the records. Each timed trip's seconds stay in the order that it drove them, in a byte each, with a running total now and then (core/seconds.stet). For each street that the trip drove, lists have the car's number there, how far it drove and where its seconds are (core/times.stet, core/tally.stet). So a route's range of cars leads straight to its timed passages. Trips' seconds are in the order of where they started, so that finding them takes only a few bits for a trip's first street.
 
-A blank is stored as 0 seconds, and marked by a bit (core/blanks.stet). With a running count of those bits, two lookups say whether a passage includes a blank, and then it's left out.
+A blank is one of a byte's values, and has a running count too. So it's quick to tell whether a passage includes one, and then it's left out.
 
 `finish`, and now and then `add`, use all cores. Cars are sorted by their last few turns (core/sorting.stet), or by a slower suffix sort that takes linear time if many trips are alike for dozens of turns (core/transform.stet).
 
@@ -128,36 +134,60 @@ Three kinds of input cost much more than those. bench/odd.stet times an example 
 - **Trips that are alike for very many turns** make the whole index use the slower sort, on one core. One shuttle that circles a block 500 times takes `finish` on a million city trips from 0.14 s to 1.6 s, and doubles its peak memory.
 - **A segment that trips left in very many different ways** has its exits tried one by one, at about 15 ns each. `next_turns` does that for a route that ends there. So do `follow` and `divide` for one that goes straight through, if the street has no table. With 70,000 exits, a call takes about 1 ms.
 
-### What times cost
+### The memory that times take
+**On a million timed trips whose segments each take under four minutes, times add at most three bytes a segment, blank or not, if the trips:**
+- **average at least five segments, and**
+- **make at most three turns for every eight segments.**
+
+To count turns before you build, count how often your trips step from each segment to each other one. A step is a *turn* unless it's both the commonest way out of the first segment and the commonest way into the second, with ties going to the higher-numbered segment. On busy roads where most cars go straight on, those are the turns that a map shows. On roads that only a few trips drive, there may be up to a third more.
+
+For these or any other trips, times add at most:
+
+| For each | Bytes |
+|-|-:|
+| Segment, blank or not | 1.1 |
+| Trip | 1.8 |
+| Turn | 4 |
+
+- A turn's 4 bytes are for up to 8 million segments in all. Each doubling beyond that adds an eighth of a byte, so it's 4.25 at 25 million.
+- If only one trip in n is timed, count just those trips, but find the commonest ways from them all. Add (3 + log2 n) / 8 bytes for each trip and each turn, which is 0.8 at one in ten.
+- A segment that takes 254 seconds or more adds four more bytes, and the first timed trip adds about 100.
+- The index cuts a chain of commonest ways every 128 segments, and a ring once, and crossing a cut costs as much as a turn. The table allows for one cut in 128 segments, so laps of a short ring need a turn more for each lap.
+
+test/memory.stet counts turns in that way, and measures these for a million trips each:
+
+| Trips | Bytes a segment, with or without blanks |
+|-|-:|
+| The simulated drivers, in a city 100 junctions wide | 1.44 |
+| The same at widths 13, 9 and 8 | 2.00, 2.13, 2.23 |
+| Their first five segments, at width 100 | 1.81 |
+| Ten legs of 1 to 4 blocks | 2.65 |
+| Five segments, turning at three junctions in eight | 2.56 to 2.81 |
+| One segment | 2.41 |
+| Five segments, turning at 45% of junctions, on quiet roads | 3.13 |
+| Eight segments, turning left or right at every junction | 3.29 |
+
+### The speed of times
 An index with no timed trips has the size and the speed above, and counts, next turns and divisions never read the times. bench/times.stet builds a million city trips whose segments each take under four minutes, and asks about routes of up to 20 segments:
 
-| Roads | Trips timed | Add | Finish | Index | Added for each timed segment | Timed count | Times, or a percentile | Estimate |
+| Roads | Trips timed | Blanks | Add | Finish | Index | Timed count | Times, or a percentile | Estimate |
 |-:|-:|-:|-:|-:|-:|-:|-:|-:|
-| 39,600 | none | 0.21 s | 0.15 s | 20 MB | | | | |
-| 39,600 | a tenth | 0.21 s | 0.25 s | 32 MB | 1.7 bytes | 0.7 µs | 13 µs | 115 µs |
-| 39,600 | all | 0.45 s | 0.9 s | 136 MB | 1.7 bytes | 1.1 µs | 120 µs | 470 µs |
-| 624 | all | 0.11 s | 0.25 s | 27 MB | 2.6 bytes | 0.4 µs | 190 µs | 390 µs |
+| 39,600 | none | | 0.15 s | 0.08 s | 20 MB | | | |
+| 39,600 | a tenth | none | 0.15 s | 0.12 s | 30 MB | 0.4 µs | 3 µs | 20 µs |
+| 39,600 | all | none | 0.3 s | 0.5 s | 119 MB | 0.4 µs | 26 µs | 90 µs |
+| 39,600 | all | 1 in 30 | 0.45 s | 0.45 s | 119 MB | 19 µs | 24 µs | 190 µs |
+| 624 | all | none | 0.08 s | 0.15 s | 21 MB | 0.2 µs | 22 µs | 50 µs |
+| 624 | all | 1 in 30 | 0.1 s | 0.15 s | 21 MB | 15 µs | 25 µs | 120 µs |
 
     stet build bench/times.stet -o tmp/times && tmp/times 1000000 100 1
-
-- Once a route has been followed, each timed passage takes about 0.1 µs, however long the route is. `time_at` finds the times anew on each call, so for many percentiles of a busy route, get `times` once.
-- Timing all of a million trips about doubles the peak memory of the program that builds them.
-- A segment that takes 255 seconds or more adds four more bytes. Times on random walks add about 5 bytes a segment, and the first timed trip adds about 100 bytes besides its segments.
-- `estimate` follows each piece several times, so it pays for a segment with very many exits as often.
-
-### What blanks cost
-An index with no blanks has the size and the speed above, and a trip with only blanks is stored as an untimed one. These are the same trips, all timed, with one time in thirty blank:
-
-| Roads | Add | Finish | Index | Added for each segment | Timed count | Times, or a percentile | Estimate |
-|-:|-:|-:|-:|-:|-:|-:|-:|
-| 39,600 | 0.7 s | 0.8 s | 149 MB | 1.9 bytes | 40 µs | 100 µs | 730 µs |
-| 624 | 0.12 s | 0.2 s | 29 MB | 2.8 bytes | 33 µs | 150 µs | 470 µs |
-
     tmp/times 1000000 100 1 30
 
-These costs begin with the first blank:
-- Every segment of a trip that has any time takes 0.19 bytes more, and a blank takes as much memory as a time.
-- `timed_count` reads each of the route's passages by such trips, at 15 to 40 ns each.
+- Once a route has been followed, each timed passage takes 10 to 50 ns, even on a long route. `time_at` finds the times anew on each call, so for many percentiles of a busy route, get `times` once.
+- Timing all of a million trips about doubles the peak memory of the program that builds them.
+- `estimate` follows each piece several times, so it pays for a segment with very many exits as often.
+
+A trip with only blanks is stored as an untimed one. These costs begin with the first blank in any other:
+- `timed_count` reads each of the route's passages by trips that have any time, at 5 to 20 ns each.
 - `estimate` reads a part's passages until it has found enough timed ones. So it reads them all for a busy segment that nearly every trip leaves blank.
 
 ## What's proved, and what's tested
@@ -174,7 +204,7 @@ Adding trips:
 - A trip is refused for its first fault, in the order given above, and the error has the right position, counting blanks. `Full` is only given for a trip that has no fault.
 - A refused trip leaves the builder as it was.
 - The builder keeps every accepted trip's segments, in order and apart from other trips.
-- An accepted trip's seconds are stored as they were given, and just its blanks are marked. Earlier seconds and blanks don't change. A trip with only blanks stores neither.
+- An accepted trip's seconds and blanks are stored as they were given, and earlier ones don't change. A trip with only blanks stores none.
 - Each trip takes one place for itself and one for each segment, and these and the roads never exceed the `capacity`. That the capacity is 2^32 - 1 is only tested.
 
 Refusing routes:
@@ -196,24 +226,26 @@ Percentiles and estimates:
 - An estimate's pieces meet all of the rules above for a division, going by `timed_count`.
 - Each piece's time is what `time_at` gives for that piece alone. There's a total exactly when every piece has a time, and it's their sum.
 
-Four parts of the index are proved by themselves, for whatever data they're given:
-- The stored seconds give the exact sum of any range.
-- The marks for blanks say exactly whether a range of seconds has one, and the filter that uses them drops just the ranges that do.
+Five parts of the index are proved by themselves, for whatever data they're given:
+- The stored seconds give the exact sum of any range that has no blank. Putting ranges of them in another order keeps each range's times.
+- They say exactly whether a range has a blank, and the filter that uses them drops just the ranges that do.
 - A turn's runs of cars, if they were given in order, say exactly how many of those cars have a number below any limit.
 - A street's table says exactly how many of a range of its cars reach each segment.
+- So does the tally of timed cars. That it then lists just those cars is only tested.
 
 ### Checked at run time
 A call panics if one of these checks fails. Only tests show that none does, even in `add` once a trip has passed its own check.
 - Every segment has exactly one place among the streets, and connects to the one that's straight ahead of it. That's checked each time that streets are chosen, but the list of where each street starts and ends is only tested.
 - A change of streets finds each turn that it needs, and fills exactly the space that it measured.
-- The compressed code's indexes are in range, and its arithmetic doesn't overflow. `stet add` reports about 340 such guards.
+- The compressed code's indexes are in range, and its arithmetic doesn't overflow. `stet add` reports about 380 such guards.
 
 ### Only tested
 - Counts, next turns and the trips that ended agree with a plain version that reads every trip (tests/plain.tests). So do the pieces' counts and their number. The tests try random worlds, and every world of up to two trips of up to three segments on three roads.
 - A route's times are exactly those of its timed passages, each from one car, and `timed_count` is their number. These and estimates are compared with the plain version in random worlds, with and without blanks.
 - Both sorts put the cars in order of their whole history.
 - The order in which trips were added changes no answer, nor the index's size.
-- `size_in_bytes` is exactly the memory that a copy of the index takes.
+- `size_in_bytes` is exactly the memory that a copy of the index asks for. The allocator rounds each large list up, which can take a few MB more.
+- test/memory.stet checks the limit of three bytes, and the formula, on a million trips of each of 22 shapes. Some are at the limit's edge, and some are drawn at random.
 - test/large.stet checks answers on up to a million trips, including those for every route of a few sizes that was driven.
 - test/times.stet checks times and estimates on up to a million city trips, that times add at most three bytes a segment there, and that one passage is found quickly among millions of other cars. It does so both without blanks and with one time in thirty blank.
 - test/capacity.stet fills an index to its last place with laps of a ring, and checks its answers. slow/capacity.stet does so with times and with a blank, and takes about 10 GB, so it's run by hand. No other test has an index of more than 150 MB, and none has more than a few million cars on one segment.
