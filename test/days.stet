@@ -1,0 +1,117 @@
+// Days of a million city trips, and the check of the memory that their times add to an index.
+
+import random
+import tripindex { Builder, Segment }
+import ../demo/city { City, Heading, Junction }
+
+pub const trip_count = 1_000_000
+
+// Trips whose segments each take under four minutes.
+pub data Day { name: Text, town: City, trips: List<List<Segment>> }
+
+pub fn random_city(width: Int, edit rng: random.Rng) -> City {
+  City(width, List.filled_by(40, _ => Junction { x: rng.below(width), y: rng.below(width) }))
+}
+
+// Trips of `size` segments, which turn at some share of the junctions between those. In a rush,
+// drivers head east and south wherever they can, which makes the streets harder to learn.
+pub data Shape { width: Int, size: Int, turn_share: F64, is_rush: Bool } where width >= 2 * size
+
+pub fn Shape.day(self, edit rng: random.Rng) -> Day {
+  town = random_city(@width, edit rng)
+  Day { name: "{self}", town, trips: List.filled_by(trip_count, _ => @trip(town, edit rng)) }
+}
+
+fn Shape.trip(self, town: City, edit rng: random.Rng) -> List<Segment> {
+  var blocks: List<Int> = [1]
+  for _ in 1..@size {
+    if rng.chance(@turn_share) { blocks.push(1) } else { blocks[blocks.size - 1] += 1 }
+  }
+
+  start = Junction { x: rng.below(@width), y: rng.below(@width) }
+  var at = start, is_across = rng.chance(0.5), legs = List<(Heading, Int)>()
+  for size in blocks {
+    place = if is_across { at.x } else { at.y }
+    is_forward = place < size or (place + size < @width and (@is_rush or rng.chance(0.5)))
+    leg = heading(is_across, is_forward)
+    legs.push((leg, size))
+    for _ in 0..size { at = at.moved(leg) }
+    is_across = not is_across
+  }
+
+  town.route(start, legs)
+}
+
+pub table heading(is_across: Bool, is_forward: Bool) -> Heading {
+  true  | true  => :east
+  true  | false => :west
+  false | true  => :south
+  false | false => :north
+}
+
+// Times have to be within the formula in README.md, and within limits in bytes a segment, with no
+// blanks and with one time in thirty blank.
+pub fn Day.check(self, limit: F64, limit_with_blanks: F64) {
+  var builder = Builder(@town.roads)
+  for trip in @trips { builder.add(trip) }
+  (untimed, straight_on) = (builder.finish().size_in_bytes(), @commonest_ways())
+  for (spacing, has_blanks, most) in [
+    (1, false, limit),
+    (1, true, limit_with_blanks),
+    (30, true, F64.infinity()),
+  ] {
+    timed = List.filled_by(trip_count.ceil_div(spacing), at => @trips[at * spacing])
+    segments = timed.sum(trip => trip.size)
+    cost = F64(@timed_size(spacing, has_blanks) - untimed) / F64(segments)
+    allowed = min(most, formula(timed, straight_on, spacing) / F64(segments))
+    Console.print(
+      "{@name}, 1 in {spacing} timed, blanks {has_blanks}: "
+        + "{cost.to_fixed(2)} bytes a segment, of {allowed.to_fixed(2)}"
+    )
+
+    if cost > allowed { panic("times take too much memory") }
+  }
+}
+
+fn Day.timed_size(self, spacing: Int, has_blanks: Bool) -> Int {
+  var rng = random.new(2), builder = Builder(@town.roads)
+  for at, trip in @trips {
+    if at % spacing == 0 {
+      seconds = trip.map(_ => if has_blanks and rng.below(30) == 0 { none } else { rng.below(240) })
+      builder.add_partly_timed(trip, seconds)
+    } else {
+      builder.add(trip)
+    }
+  }
+
+  builder.finish().size_in_bytes()
+}
+
+// The steps that README.md doesn't count as turns.
+fn Day.commonest_ways(self) -> Set<(Segment, Segment)> {
+  var counts = Map<(Segment, Segment), Int>()
+  for trip in @trips {
+    for at in 1..trip.size { counts.increment((trip[at - 1], trip[at])) }
+  }
+
+  var ways_out = List.filled(@town.roads.size, (0, Segment(0))), ways_in = copy ways_out
+  for (from, to), count in counts {
+    if (count, to) > ways_out[from] { ways_out[from] = (count, to) }
+    if (count, from) > ways_in[to] { ways_in[to] = (count, from) }
+  }
+
+  Set.of(counts.keys().filter(((from, to)) => ways_out[from].1 == to and ways_in[to].1 == from))
+}
+
+// The bytes that README.md allows for the times of some trips, which are one in `spacing`.
+fn formula(timed: [List<Segment>], straight_on: Set<(Segment, Segment)>, spacing: Int) -> F64 {
+  var segments = 0, turns = 0
+  for trip in timed {
+    segments += trip.size
+    for at in 1..trip.size { turns += Int(not straight_on.has((trip[at - 1], trip[at]))) }
+  }
+
+  per_turn = F64(9 + segments.bit_width()) / 8.0
+  extra = if spacing == 1 { 0.0 } else { (3.0 + F64(spacing).log2()) / 8.0 }
+  1.1 * F64(segments) + (1.8 + extra) * F64(timed.size) + (per_turn + extra) * F64(turns)
+}
