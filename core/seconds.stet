@@ -16,6 +16,9 @@ const spacing = 256
 // How many bytes one comparison searches for a blank.
 const window_size = 32
 
+// How many bytes one prefetch brings into the cache.
+const line_size = 64
+
 // How many ranges ahead a loop asks for those that it will read at random.
 pub const lookahead = 8
 
@@ -126,7 +129,7 @@ pub simd fn Seconds.reordered(self, ranges: [(u32, u32)]) -> Seconds {
   for at, (start, end) in ranges {
     invariant stores(bytes, excesses, gathered(@all, ranges[..at]))
 
-    if ranges.get(at + lookahead) is some(later) { @prefetch(later.0, later.1) }
+    if ranges.get(at + lookahead) is some(later) { @prefetch_sum(later.0, later.1) }
     bytes.extend(@bytes[start..end])
     proof adds_up(@bytes, @excesses, @all, start, end)
     if not @excesses.is_empty() { excesses.extend(@excesses_in(start, end)) }
@@ -144,15 +147,36 @@ pub simd fn Seconds.reordered(self, ranges: [(u32, u32)]) -> Seconds {
   Seconds { bytes, excesses, checkpoints, all: proof_only(all) }
 }
 
-// Asks for the first of what `between` and `is_clear` will read for a range.
-pub inline fn Seconds.prefetch(self, start: Int, end: Int) {
+// Asks for what `between` will read for a range.
+pub inline fn Seconds.prefetch_sum(self, start: Int, end: Int) {
+  if end - start <= spacing {
+    prefetch_lines(@bytes, start, end)
+    if not @excesses.is_empty() { @checkpoints.prefetch(start / spacing - 1) }
+  } else {
+    prefetch_lines(@bytes, start, start.round_down(spacing) + spacing)
+    prefetch_lines(@bytes, end.round_down(spacing), end)
+    @checkpoints.prefetch(start / spacing)
+    @checkpoints.prefetch(end / spacing - 1)
+  }
+}
+
+// Asks for the first of what `is_clear` will read for a range.
+pub inline fn Seconds.prefetch_search(self, start: Int, end: Int) {
   @bytes.prefetch(start)
   @bytes.prefetch(max(end, start + window_size) - 1)
-  if end - start > spacing or not @excesses.is_empty() {
+  if end - start > spacing {
     @checkpoints.prefetch(start / spacing - 1)
+    @checkpoints.prefetch(end / spacing - 1)
   }
+}
 
-  if end - start > spacing { @checkpoints.prefetch(end / spacing - 1) }
+// Asks for up to `spacing` bytes.
+inline fn prefetch_lines(bytes: [u8], start: Int, end: Int) {
+  bytes.prefetch(start)
+  bytes.prefetch(end - 1)
+  if end - start > line_size {
+    for line in 1..spacing / line_size { bytes.prefetch(min(start + line * line_size, end - 1)) }
+  }
 }
 
 // There's no blank from position `start` up to `end`.
@@ -209,7 +233,7 @@ inline fn Seconds.add_up(self, start: Int, end: Int) -> Int {
   proof adds_up(@bytes, @excesses, @all, start, end)
   own = @bytes[start..end]
   sum = own.sum(byte => Int(byte))
-  if not own.has(full_byte) { return sum }
+  if @excesses.is_empty() or not own.has(full_byte) { return sum }
   sum + @excesses_in(start, end).sum(excess => Int(excess))
 }
 

@@ -222,7 +222,7 @@ spec fn Times.count_from(self, all: Candidates, start: u32, route_size: Size) ->
 pub simd fn Times.list(self, records: Records, visits: Visits, route_size: Size) -> List<Int> {
   ends = @timed_ends(@candidates(records, visits), route_size)
   List.filled_by(ends.size, at => {
-    if ends.get(at + lookahead) is some(later) { @seconds.prefetch(later - route_size, later) }
+    if ends.get(at + lookahead) is some(later) { @seconds.prefetch_sum(later - route_size, later) }
     @seconds.between(ends[at] - route_size, ends[at])
   })
 }
@@ -239,7 +239,10 @@ simd fn Times.timed_ends(self, candidates: Candidates, route_size: Size) -> List
   if not @has_blanks { return ends }
   var kept = 0
   for at in 0..ends.size {
-    if ends.get(at + lookahead) is some(later) { @seconds.prefetch(later - route_size, later) }
+    if ends.get(at + lookahead) is some(later) {
+      @seconds.prefetch_search(later - route_size, later)
+    }
+
     end = ends[at]
     ends[kept] = end
     kept += Int(@seconds.is_clear(end - route_size, end))
