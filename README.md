@@ -108,7 +108,7 @@ Most steps of a trip go straight on, so the index does no work for those:
 
 Times are kept apart from the records. Each timed trip's seconds stay in the order that it drove them, in a byte each, with a running total now and then (core/seconds.stet). For each street that the trip drove, lists have the car's number there, how far it drove and where its seconds are (core/times.stet, core/tally.stet). So a route's range of cars leads straight to its timed passages. Trips' seconds are in the order of where they started, so that finding them takes only a few bits for a trip's first street.
 
-A blank is one of a byte's values, and has a running count too. So it's quick to tell whether a passage includes one, and then it's left out.
+A blank is one of a byte's values, and each running total also notes where the last blank was. So it's quick to tell whether a passage includes one, and then it's left out.
 
 `finish`, and now and then `add`, use all cores. Cars are sorted by their last few turns (core/sorting.stet), or by a slower suffix sort that takes linear time if many trips are alike for dozens of turns (core/transform.stet).
 

@@ -22,8 +22,9 @@ const line_size = 64
 // How many ranges ahead a loop asks for those that it will read at random.
 pub const lookahead = 8
 
-// What the segments before some position add up to, and how many have an excess or are blank.
-data Checkpoint { total: Int = 0, excess_count: u32 = 0, blank_count: u32 = 0 }
+// What the segments before some position add up to, how many have an excess, and where those after
+// the last blank start.
+data Checkpoint { total: Int = 0, excess_count: u32 = 0, clear_from: u32 = 0 }
 
 pub type Seconds {
   bytes: List<u8> = [],
@@ -47,8 +48,14 @@ spec fn are_right(checkpoints: [Checkpoint], times: [Int?]) -> Bool {
     passed = times[..(number + 1) * spacing]
     checkpoint.total == sum_of(passed)
       and checkpoint.excess_count == long_count(passed)
-      and checkpoint.blank_count == blanks_in(passed)
+      and follows_last_blank(passed, checkpoint.clear_from)
   }
+}
+
+spec fn follows_last_blank(times: [Int?], start: Int) -> Bool {
+  0 <= start <= times.size
+    and (start == 0 or times[start - 1] is none)
+    and every at in start..times.size { times[at] is not none }
 }
 
 spec fn byte_of(time: Int?) -> Int {
@@ -107,7 +114,9 @@ simd fn add_checkpoint(
     + since.sum(byte => Int(byte))
     - blanks * blank_byte
     + excesses[last.excess_count..excess_count].sum(excess => Int(excess))
-  checkpoints.push(Checkpoint { total, excess_count, blank_count: last.blank_count + u32(blanks) })
+  last_blank = if blanks == 0 { none } else { since.find_last_where(byte => byte == blank_byte) }
+  clear_from = if last_blank is some(at) { u32(start + at + 1) } else { last.clear_from }
+  checkpoints.push(Checkpoint { total, excess_count, clear_from })
 }
 
 // The times in some ranges, one range after another.
@@ -162,12 +171,10 @@ pub inline fn Seconds.prefetch_sum(self, start: Int, end: Int) {
 
 // Asks for the first of what `is_clear` will read for a range.
 pub inline fn Seconds.prefetch_search(self, start: Int, end: Int) {
-  @bytes.prefetch(start)
-  @bytes.prefetch(max(end, start + window_size) - 1)
-  if end - start > spacing {
-    @checkpoints.prefetch(start / spacing - 1)
-    @checkpoints.prefetch(end / spacing - 1)
-  }
+  if end - start <= window_size { return prefetch_lines(@bytes, start, start + window_size) }
+  @checkpoints.prefetch(end / spacing)
+  first = max(start, end.round_down(spacing))
+  prefetch_lines(@bytes, first, first + line_size)
 }
 
 // Asks for up to `spacing` bytes.
@@ -188,11 +195,16 @@ pub inline fn Seconds.is_clear(self, start: Int, end: Int) -> Bool {
   require 0 <= start <= end <= @size()
   claim result == @has_times(start, end)
 
-  if end - start <= spacing { return not has_blank(@bytes, start, end) }
-  (first, last) = (start / spacing + 1, end / spacing)
-  @checkpoints[first - 1].blank_count == @checkpoints[last - 1].blank_count
-    and not has_blank(@bytes, start, first * spacing)
-    and not has_blank(@bytes, last * spacing, end)
+  if end - start <= window_size { return not has_blank(@bytes, start, end) }
+
+  // The checkpoints on either side of the end often settle it.
+  passed = end / spacing
+  if passed > 0 and @checkpoints[passed - 1].clear_from > start { return false }
+  if @checkpoints.get(passed) is some(next) and next.clear_from <= end {
+    return next.clear_from <= start
+  }
+
+  not has_blank(@bytes, max(start, passed * spacing), end)
 }
 
 // This reads past the end if it can, which is faster than stopping there.

@@ -65,6 +65,18 @@ test "a range is clear just when none of its times is blank" (seed: u32) {
   }
 }
 
+test "a lone blank is in just the ranges that include it, on either side of a checkpoint" {
+  size = 3 * spacing + each(0, 40)
+  blank = each(0, spacing - 1, spacing, spacing + 100, 2 * spacing - 1, size - 1)
+  seconds = stored(List.filled_by(size, at => if at == blank { none } else { some(7) }))
+  edges = [0, blank, spacing, 2 * spacing, 3 * spacing, size].flat_map(at => [at - 1, at, at + 1])
+  for start in edges {
+    for end in edges.filter(end => 0 <= start <= end <= size) {
+      expect seconds.is_clear(start, end) == not (start <= blank < end)
+    }
+  }
+}
+
 test "a blank, or a time under four minutes, takes little more than a byte" {
   expect stored(List.filled(1024, each(some(239), none))).size_in_bytes() == 1024 + 64
 }
