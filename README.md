@@ -68,7 +68,7 @@ Blanks have four effects that may surprise you:
 - **A passage that includes a blank counts as a passage, but isn't timed.** So it's in `count`, next turns and `divide`, but not in `timed_count`, `times`, percentiles or an estimate's counts.
 - **A journey may have no total.** A segment that every trip leaves blank, such as a depot's, has no time, so no estimate through it has a total. A minimum of 0 can do the same, since it makes the whole route one piece, even if every passage of it has a blank.
 - **One blank may slow questions about times throughout the index,** because passages then have to be read to be counted.
-- **An estimate may take seconds for many laps that each have a blank.** For 10,000 trips of 50 laps of 20 segments, that of a whole trip takes 0.5 to 1.4 s, depending on the machine.
+- **An estimate may take seconds for many laps that each have a blank.** For 10,000 trips of 50 laps of 20 segments, that of a whole trip takes 0.5 to 1.7 s, depending on the machine.
 
 The demo simulates 20,000 timed trips in a small city, draws a route's pieces on a map, and shows its estimate:
 
