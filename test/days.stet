@@ -6,6 +6,11 @@ import ../demo/city { City, Heading, Junction }
 
 pub const trip_count = 1_000_000
 
+// The promise of three bytes covers trips that average at least five segments, and turn no more
+// often than the ten legs in memory.stet do.
+pub const min_size = 5
+pub const max_turn_share = 3.0 / 8.0
+
 // Trips whose segments each take under four minutes.
 pub data Day { name: Text, town: City, trips: List<List<Segment>> }
 

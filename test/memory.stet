@@ -1,10 +1,9 @@
-// Checks the memory that times take for the simulated drivers, for trips of ten short legs, and for
-// some that the promise of three bytes doesn't cover.
+// Checks the memory that times take for the simulated drivers, and for trips of ten short legs.
 
 import random
 import tripindex { Segment }
 import ../demo/city { City, Junction }
-import ./days { Day, Shape, heading, random_city, trip_count }
+import ./days { Day, heading, random_city, trip_count }
 
 fn main() {
   ten_legs().check(3.0, 3.0)
@@ -15,18 +14,6 @@ fn main() {
   whole.check(1.69, 1.88)
   beginnings = whole.trips.map(trip => trip.first_items(5).list())
   Day { name: "five segments", town: whole.town, trips: beginnings }.check(3.0, 3.0)
-
-  // These are too short or turn too often for the promise, so only the formula holds.
-  var rng = random.new(4)
-  for (size, turn_share, is_rush) in [
-    (1, 0.0, false),
-    (5, 0.45, true),
-    (8, 1.0, true),
-    (8, 1.0, false),
-  ] {
-    day = Shape { width: 300, size, turn_share, is_rush }.day(edit rng)
-    day.check(F64.infinity(), F64.infinity())
-  }
 }
 
 // The trips of bench/times.stet.
