@@ -139,7 +139,7 @@ Three kinds of input cost much more than those. bench/odd.stet times an example 
 - **average at least five segments, and**
 - **make at most three turns for every eight segments.**
 
-To count turns before you build, count how often your trips step from each segment to each other one. A step is a *turn* unless it's both the commonest way out of the first segment and the commonest way into the second, with ties going to the higher-numbered segment. On busy roads where most cars go straight on, those are the turns that a map shows. On roads that only a few trips drive, there are more: about a fifth more in the worst grids that were tried.
+To count turns before you build, count how often your trips step from each segment to each other one. A step is a *turn* unless it's both the commonest way out of the first segment and the commonest way into the second, with ties going to the higher-numbered segment. A step that crosses a *cut* is a turn too. A chain of commonest ways is cut after every 128 segments, counting from its start. A ring of them is cut just before its lowest-numbered segment, and is a chain from there, so every lap of a ring has a turn. On busy roads where most cars go straight on, those are the turns that a map shows. On roads that only a few trips drive, there are more: about a fifth more in the worst grids that were tried.
 
 For these or any other trips, times add at most:
 
@@ -152,7 +152,6 @@ For these or any other trips, times add at most:
 - A turn's 4 bytes are for up to 8 million segments in all. Each doubling beyond that adds an eighth of a byte, so it's 4.25 at 25 million.
 - If only one trip in n is timed, count just those trips, but find the commonest ways from them all. Add (3 + log2 n) / 8 bytes for each trip and each turn, which is 0.8 at one in ten.
 - A segment that takes 254 seconds or more adds four more bytes, and the first timed trip adds about 100.
-- The index cuts a chain of commonest ways every 128 segments, and a ring once, and crossing a cut costs as much as a turn. The table allows for one cut in 128 segments, so laps of a short ring need a turn more for each lap.
 
 The scripts in test/ count turns in that way, and measure these for a million trips each:
 
