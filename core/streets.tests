@@ -25,6 +25,11 @@ test "a ring is opened" {
   expect streets_of(4, [(0, 0, 1), (1, 3, 1), (3, 2, 1), (2, 1, 1)]) == [[0], [1, 3, 2]]
 }
 
+test "a ring is cut before its lowest-numbered segment, and every 128 from there" {
+  backward = List.filled_by(130, at => (u32((at + 1) % 130), u32(at), u32(1)))
+  expect streets_of(130, backward).map(street => (street[0], street.size)) == [(0, 128), (2, 2)]
+}
+
 test "a long road is several streets" {
   size = 2 * max_street_size + 1
   taken = List.filled_by(size, at => (u32(at), u32((at + 1) % size), u32(1)))
