@@ -3,7 +3,7 @@
 
 import random
 import tripindex { Builder, Index, Segment }
-import ../demo/city { City, Junction }
+import ../demo/city { City, random_city }
 
 const width = 100
 const batch_count = 100
@@ -13,7 +13,7 @@ const min_passages = 30
 
 fn main() {
   var rng = random.new(1)
-  town = City(width, List.filled_by(40, _ => Junction { x: rng.below(width), y: rng.below(width) }))
+  town = random_city(width, edit rng)
   var routes = List<List<Segment>>(), driven = 0
 
   var start = Clock.monotonic()

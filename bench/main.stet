@@ -2,10 +2,10 @@
 
 import random
 import tripindex { Builder, Segment }
-import ../demo/city { City, Junction }
+import ../demo/city { random_city }
+import ./timing { random_routes, route_size, time }
 
 const query_count = 200_000
-const route_size = 20
 
 fn main() -> u8 {
   [trips_arg, width_arg] = Env.args() else return usage()
@@ -14,7 +14,7 @@ fn main() -> u8 {
   if trip_count < 1 or width < route_size { return usage() }
 
   var rng = random.new(1)
-  town = City(width, List.filled_by(40, _ => Junction { x: rng.below(width), y: rng.below(width) }))
+  town = random_city(width, edit rng)
   trips = List.filled_by(trip_count, _ => town.random_trip(edit rng))
   driven = trips.sum(trip => trip.size)
   Console.print("{town.roads.size} roads, {trip_count} trips, {driven} segments driven")
@@ -27,11 +27,7 @@ fn main() -> u8 {
   bits = (8.0 * F64(index.size_in_bytes()) / F64(driven)).to_fixed(2)
   Console.print("size: {index.size_in_bytes()} bytes, {bits} bits for each segment driven")
 
-  routes = List.filled_by(query_count, _ => {
-    trip = trips[rng.below(trips.size)]
-    trip[rng.between(0, max(0, trip.size - route_size))..].first_items(route_size).list()
-  })
-
+  routes = random_routes(trips, query_count, edit rng)
   time("count", routes, route => index.follow(route).count())
   time("next turns", routes, route => index.follow(route).next_turns().turns.size)
   time("divide", routes, route => index.divide(route, 100).size)
@@ -42,14 +38,6 @@ fn main() -> u8 {
 fn usage() -> u8 {
   Log.line("give the number of trips, and a width of at least {route_size}, as in: 1000000 100")
   2
-}
-
-// Prints the sum of the answers too, so that two builds can be compared.
-fn time<E>(name: Str, routes: [List<Segment>], answer: fn([Segment]) -> Int fails E) fails E {
-  start = Clock.monotonic()
-  total = routes.sum(route => answer(route))
-  micros = F64((Clock.monotonic() - start).micros()) / F64(routes.size)
-  Console.print("{name}: {micros.to_fixed(2)} us a route (answers add up to {total})")
 }
 
 fn scan(trips: [List<Segment>], route: [Segment]) -> Int {

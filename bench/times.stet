@@ -4,10 +4,10 @@
 
 import random
 import tripindex { Builder, Index, Segment }
-import ../demo/city { City, Junction }
+import ../demo/city { City, random_city }
+import ./timing { random_routes, time }
 
 const query_count = 20_000
-const route_size = 20
 
 fn main() -> u8 {
   numbers = Env.args().filter_map(arg => arg.to_int())
@@ -15,7 +15,7 @@ fn main() -> u8 {
   if trip_count < 1 or width < 2 or numbers[2..].any(number => number < 1) { return usage() }
 
   var rng = random.new(1)
-  town = City(width, List.filled_by(40, _ => Junction { x: rng.below(width), y: rng.below(width) }))
+  town = random_city(width, edit rng)
   trips = List.filled_by(trip_count, _ => town.random_trip(edit rng))
   seconds = List.filled_by(trip_count.ceil_div(spacing), at => {
     town.random_seconds(trips[at * spacing], edit rng)
@@ -45,11 +45,7 @@ fn main() -> u8 {
     "times add {added.to_fixed(2)} bytes for each of {timed_size} segments of timed trips"
   )
 
-  routes = List.filled_by(query_count, _ => {
-    trip = trips[rng.below(trips.size)]
-    trip[rng.between(0, max(0, trip.size - route_size))..].first_items(route_size).list()
-  })
-
+  routes = random_routes(trips, query_count, edit rng)
   time("count", routes, route => index.follow(route).count())
   time("timed count", routes, route => index.follow(route).timed_count())
   time("times", routes, route => index.follow(route).times().size)
@@ -82,11 +78,4 @@ fn build<E>(
   )
 
   index
-}
-
-fn time<E>(name: Str, routes: [List<Segment>], answer: fn([Segment]) -> Int fails E) fails E {
-  start = Clock.monotonic()
-  total = routes.sum(route => answer(route))
-  micros = F64((Clock.monotonic() - start).micros()) / F64(routes.size)
-  Console.print("{name}: {micros.to_fixed(2)} us a route (answers average {total / routes.size})")
 }

@@ -49,6 +49,12 @@ pub fn City.new(width: Int, take hubs: List<Junction>) -> City {
   city
 }
 
+// A city whose hubs are at random junctions.
+pub fn random_city(width: Int, edit rng: random.Rng, hub_count: Size = 40) -> City {
+  hubs = List.filled_by(hub_count, _ => Junction { x: rng.below(width), y: rng.below(width) })
+  City(width, hubs)
+}
+
 pub fn City.junction(self, number: Int) -> Junction {
   Junction { x: number % @width, y: number / @width }
 }

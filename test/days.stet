@@ -2,7 +2,7 @@
 
 import random
 import tripindex { Builder, Segment }
-import ../demo/city { City, Heading, Junction }
+import ../demo/city { City, Heading, Junction, random_city }
 
 pub const trip_count = 1_000_000
 
@@ -13,10 +13,6 @@ pub const max_turn_share = 3.0 / 8.0
 
 // Trips whose segments each take under four minutes.
 pub data Day { name: Text, town: City, trips: List<List<Segment>> }
-
-pub fn random_city(width: Int, edit rng: random.Rng) -> City {
-  City(width, List.filled_by(40, _ => Junction { x: rng.below(width), y: rng.below(width) }))
-}
 
 // Trips of `size` segments, which turn at some share of the junctions between those. In a rush,
 // drivers head east and south wherever they can, which makes the streets harder to learn.

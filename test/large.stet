@@ -3,7 +3,7 @@
 
 import random
 import tripindex { Builder, Index, Road, Segment }
-import ../demo/city { City, Junction }
+import ../demo/city { random_city }
 
 fn main() {
   busy_city()
@@ -27,7 +27,7 @@ fn index_of(roads: [Road], trips: [List<Segment>]) -> Index {
 
 fn busy_city() {
   var rng = random.new(7)
-  town = City(40, List.filled_by(10, _ => Junction { x: rng.below(40), y: rng.below(40) }))
+  town = random_city(40, edit rng, hub_count: 10)
   trips = List.filled_by(100_000, _ => town.random_trip(edit rng))
   index = index_of(town.roads, trips)
   check(index.size_in_bytes() < trips.sum(trip => trip.size) / 2, "under 4 bits a segment")
@@ -44,7 +44,7 @@ fn busy_city() {
 // The size that the index is tuned for, at which the builder changes its streets several times.
 fn whole_day() {
   var rng = random.new(8)
-  town = City(100, List.filled_by(40, _ => Junction { x: rng.below(100), y: rng.below(100) }))
+  town = random_city(100, edit rng)
   trips = List.filled_by(1_000_000, _ => town.random_trip(edit rng))
   index = index_of(town.roads, trips)
   for trip in trips { check(index.follow(trip).count() > 0, "a trip is a passage") }

@@ -2,8 +2,8 @@
 
 import random
 import tripindex { Segment }
-import ../demo/city { City, Junction }
-import ./days { Day, heading, random_city, trip_count }
+import ../demo/city { City, Junction, random_city }
+import ./days { Day, heading, trip_count }
 
 fn main() {
   ten_legs().check(3.0, 3.0)

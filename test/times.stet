@@ -2,7 +2,7 @@
 
 import random
 import tripindex { Builder, Index, Road, Segment }
-import ../demo/city { City, Junction }
+import ../demo/city { random_city }
 
 // An untimed trip has no seconds. `blanks` are the positions of those that it leaves blank.
 data Trip { segments: List<Segment>, seconds: List<Int>, blanks: List<Int> = [] }
@@ -96,7 +96,7 @@ fn delivery_day(width: Int) {
 }
 
 fn city_trips(width: Int, spacing: Int, edit rng: random.Rng) -> (List<Road>, List<Trip>) {
-  town = City(width, List.filled_by(40, _ => Junction { x: rng.below(width), y: rng.below(width) }))
+  town = random_city(width, edit rng)
   trips = List.filled_by(1_000_000, at => {
     segments = town.random_trip(edit rng)
     seconds = if at % spacing == 0 { segments.map(_ => rng.below(240)) } else { [] }
