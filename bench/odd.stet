@@ -3,10 +3,11 @@
 import random
 import tripindex { Builder, Road, Segment }
 import ../demo/city { City, Junction }
+import ../test/support/trips { one_junction }
 
 fn main() {
   var rng = random.new(1)
-  time("tiny, 10,000 times", junction(4), [[0, 1, 2], [0, 1], [1, 2], [1, 3]], 10_000)
+  time("tiny, 10,000 times", one_junction(4), [[0, 1, 2], [0, 1], [1, 2], [1, 3]], 10_000)
 
   town = City(100, [Junction { x: 50, y: 50 }])
   time("ten trips in a city", town.roads, List.filled_by(10, _ => town.random_trip(edit rng)), 10)
@@ -22,13 +23,11 @@ fn main() {
   time("trips in sorted order", town.roads, trips.sorted(), 1)
 
   lap: List<Segment> = [0, 1, 2]
-  time("an endless loop", junction(3), [lap.repeat(1_000_000)], 1)
+  time("an endless loop", one_junction(3), [lap.repeat(1_000_000)], 1)
 
   through = List.filled_by(1_000_000, at => [u32(1 + at / 10), 0, u32(1 + at % 100_000)].list())
-  time("an enormous junction", junction(100_001), through, 1)
+  time("an enormous junction", one_junction(100_001), through, 1)
 }
-
-fn junction(road_count: Size) -> List<Road> { List.filled(road_count, Road { from: 0, to: 0 }) }
 
 fn walk(
   roads: [Road],

@@ -3,15 +3,10 @@
 //
 //     stet build slow/capacity.stet -o tmp/capacity && tmp/capacity
 
-import tripindex { Builder, Full, Road, Segment }
-
-const road_count = 1000
-const room = (1 << 32) - 1 - road_count
-
-// Every trip starts at road 0. The long ones leave room for exactly one shorter one.
-const long_size = 1000 * road_count
-const long_count = room / (long_size + 1)
-const last_size = room % (long_size + 1) - 1
+import tripindex { Builder, Full, Segment }
+import ../test/support/check { check }
+import ../test/support/full_ring { laps, last_size, long_count, long_size, road_count }
+import ../test/support/trips { ring }
 
 fn main() {
   for has_blank in [false, true] { fill(has_blank) }
@@ -19,9 +14,8 @@ fn main() {
 
 // If `has_blank`, the very last time but one is left blank.
 fn fill(has_blank: Bool) {
-  route = List.filled_by(long_size, at => u32(at % road_count))
-  var builder =
-    Builder(List.filled_by(road_count, at => Road { from: at, to: (at + 1) % road_count }))
+  route = laps(0, long_size)
+  var builder = Builder(ring(road_count))
   var seconds = List.filled_by(long_size, at => at % 200), totals = List<Int>()
   for trip in 0..long_count {
     seconds[0] = trip
@@ -45,10 +39,6 @@ fn fill(has_blank: Bool) {
   last_two = index.follow(route[last_size - 2..last_size])
   check(last_two.timed_count() == last_two.count() - Int(has_blank), "the passage with the blank")
   check(index.estimate(route + route, 1, 0).total == 2 * totals[0], "a route longer than any trip")
-}
-
-fn check(holds: Bool, what: Str) {
-  if not holds { panic("wrong: {what}") }
 }
 
 fn fits(edit builder: Builder, trip: [Segment], seconds: [Int], has_blank: Bool) -> Bool {

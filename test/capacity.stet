@@ -1,21 +1,13 @@
 // Fills an index to its very last place with laps of a ring, and checks its answers.
 
-import tripindex { Builder, Full, Index, Road, Segment, Turn }
-
-const road_count = 1000
-
-// The README's limit is written out, so that this test doesn't follow a slip in `capacity`.
-const room = (1 << 32) - 1 - road_count
-
-// Every trip starts at road 0. The long ones leave room for exactly one shorter one.
-const long_size = 1000 * road_count
-const long_count = room / (long_size + 1)
-const last_size = room % (long_size + 1) - 1
+import tripindex { Builder, Full, Index, Segment, Turn }
+import ./support/check { check }
+import ./support/full_ring { laps, last_size, long_count, long_size, road_count }
+import ./support/trips { ring }
 
 fn main() {
-  roads = List.filled_by(road_count, at => Road { from: at, to: (at + 1) % road_count })
   long = laps(0, long_size)
-  var builder = Builder(roads)
+  var builder = Builder(ring(road_count))
   for _ in 0..long_count { builder.add(long) }
   check(not fits(edit builder, long), "another long trip doesn't fit")
   check(not fits(edit builder, long[..last_size + 1]), "a trip that's one too long doesn't fit")
@@ -35,14 +27,6 @@ fn main() {
     "the pieces",
   )
   check(pieces[0].count == long_count and pieces[2].count == passages(0, 1), "the pieces' counts")
-}
-
-fn check(holds: Bool, what: Str) {
-  if not holds { panic("wrong: {what}") }
-}
-
-fn laps(first: Int, size: Size) -> List<Segment> {
-  List.filled_by(size, at => u32((first + at) % road_count))
 }
 
 fn fits(edit builder: Builder, trip: [Segment]) -> Bool {

@@ -3,6 +3,8 @@
 import random
 import tripindex { Builder, Segment }
 import ../demo/city { City, Heading, Junction, random_city }
+import ./support/check { check }
+import ./support/trips { index_of }
 
 pub const trip_count = 1_000_000
 
@@ -53,9 +55,7 @@ pub table heading(is_across: Bool, is_forward: Bool) -> Heading {
 // Times have to be within the formula in README.md, and within limits in bytes a segment, with no
 // blanks and with one time in thirty blank.
 pub fn Day.check(self, limit: F64, limit_with_blanks: F64) {
-  var builder = Builder(@town.roads)
-  for trip in @trips { builder.add(trip) }
-  (untimed, straight_on) = (builder.finish().size_in_bytes(), @commonest_ways())
+  (untimed, straight_on) = (index_of(@town.roads, @trips).size_in_bytes(), @commonest_ways())
   for (spacing, has_blanks, most) in [
     (1, false, limit),
     (1, true, limit_with_blanks),
@@ -70,7 +70,7 @@ pub fn Day.check(self, limit: F64, limit_with_blanks: F64) {
         + "{cost.to_fixed(2)} bytes a segment, of {allowed.to_fixed(2)}"
     )
 
-    if cost > allowed { panic("times take too much memory") }
+    check(cost <= allowed, "the memory that times take")
   }
 }
 

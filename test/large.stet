@@ -2,8 +2,12 @@
 // their answers.
 
 import random
-import tripindex { Builder, Index, Road, Segment }
+import tripindex { Index, Segment }
 import ../demo/city { random_city }
+import ./support/check { check }
+import ./support/trips {
+  crowded_road_count, crowded_trip, index_of, one_junction, part_of_a_trip, ring,
+}
 
 fn main() {
   busy_city()
@@ -13,16 +17,6 @@ fn main() {
   endless_loop()
   enormous_junction()
   busy_hub()
-}
-
-fn check(holds: Bool, what: Str) {
-  if not holds { panic("wrong: {what}") }
-}
-
-fn index_of(roads: [Road], trips: [List<Segment>]) -> Index {
-  var builder = Builder(roads.list())
-  for trip in trips { builder.add(trip) }
-  builder.finish()
 }
 
 fn busy_city() {
@@ -58,15 +52,8 @@ fn whole_day() {
 // So many cars share each street that its runs and its table need their wide forms.
 fn crowded_streets() {
   var rng = random.new(9)
-  trips = List.filled_by(300_000, _ => {
-    var at = rng.below(12)
-    List.filled_by(rng.between(1, 15), _ => {
-      at = (at + if rng.chance(0.2) { rng.below(4) } else { 1 }) % 12
-      u32(at)
-    })
-  })
-
-  roads = List.filled(12, Road { from: 0, to: 0 })
+  trips = List.filled_by(300_000, _ => crowded_trip(edit rng))
+  roads = one_junction(crowded_road_count)
   index = index_of(roads, trips)
   for size in [1, 4, 7] { check_every_route(index, trips, size) }
   sorted_index = index_of(roads, trips.sorted())
@@ -83,7 +70,7 @@ fn shuffled_trips() {
   var trips =
     List.filled_by(30_000, _ => { List.filled_by(rng.between(1, 4), _ => u32(rng.below(3))) })
 
-  roads = List.filled(3, Road { from: 0, to: 0 })
+  roads = one_junction(3)
   index = index_of(roads, trips)
   for _ in 0..100 {
     rng.shuffle(edit trips)
@@ -101,11 +88,6 @@ fn check_alike(index: Index, other: Index, route: [Segment], min_passages: Int) 
     index.divide(route, min_passages) == other.divide(route, min_passages),
     "the pieces in another order",
   )
-}
-
-fn part_of_a_trip(trips: [List<Segment>], max_size: Int, edit rng: random.Rng) -> List<Segment> {
-  trip = trips[rng.below(trips.size)]
-  trip[rng.below(trip.size)..].first_items(rng.between(1, max_size)).list()
 }
 
 fn check_answers(index: Index, trips: [List<Segment>], route: [Segment], min_passages: Int) {
@@ -168,8 +150,7 @@ fn read_every_trip(trips: [List<Segment>], route: [Segment]) -> (Map<Segment, In
 fn endless_loop() {
   laps = 1_000_000
   lap: List<Segment> = [0, 1, 2]
-  roads = List.filled_by(3, at => Road { from: at, to: (at + 1) % 3 })
-  index = index_of(roads, [lap.repeat(laps)])
+  index = index_of(ring(3), [lap.repeat(laps)])
   check(index.follow(lap.repeat(1000)).count() == laps - 999, "passages that overlap")
   check(index.divide(lap.repeat(2 * laps + 1), 1).size == 3, "a route longer than any trip")
   check(index.size_in_bytes() < 300, "a loop's size")
@@ -177,7 +158,7 @@ fn endless_loop() {
 
 fn enormous_junction() {
   exits = 100_000
-  roads = List.filled(exits + 1, Road { from: 0, to: 0 })
+  roads = one_junction(exits + 1)
   index =
     index_of(roads, List.filled_by(10 * exits, at => [u32(1 + at / 10), 0, u32(1 + at % exits)]))
   check(index.follow([0]).next_turns().turns.size == exits, "every exit")
@@ -200,7 +181,7 @@ fn busy_hub() {
     })
   })
 
-  index = index_of(List.filled(spokes + 1, Road { from: 0, to: 0 }), trips)
+  index = index_of(one_junction(spokes + 1), trips)
 
   for size in [2, 5, 8] {
     for route, count in every_count(trips, size) {

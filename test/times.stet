@@ -3,6 +3,8 @@
 import random
 import tripindex { Builder, Index, Road, Segment }
 import ../demo/city { random_city }
+import ./support/check { check }
+import ./support/trips { crowded_road_count, crowded_trip, one_junction, random_part, ring }
 
 // An untimed trip has no seconds. `blanks` are the positions of those that it leaves blank.
 data Trip { segments: List<Segment>, seconds: List<Int>, blanks: List<Int> = [] }
@@ -22,10 +24,6 @@ fn main() {
 
   endless_loop()
   loop_with_a_stop()
-}
-
-fn check(holds: Bool, what: Str) {
-  if not holds { panic("wrong: {what}") }
 }
 
 fn index_of(roads: [Road], trips: [Trip]) -> Index {
@@ -65,7 +63,8 @@ fn whole_day(width: Int, spacing: Int) {
   }
 
   for _ in 0..3 {
-    check_estimate(index, trips, part_of_a_trip(trips, 30, edit rng), 30)
+    route = random_part(trips[rng.below(trips.size)].segments, 30, edit rng)
+    check_estimate(index, trips, route, 30)
   }
 }
 
@@ -91,7 +90,8 @@ fn delivery_day(width: Int) {
   }
 
   for _ in 0..3 {
-    check_estimate(index, trips, part_of_a_trip(trips, 30, edit rng), 30)
+    route = random_part(trips[rng.below(trips.size)].segments, 30, edit rng)
+    check_estimate(index, trips, route, 30)
   }
 }
 
@@ -119,12 +119,7 @@ fn check_size(index: Index, roads: [Road], trips: [Trip]) {
 fn crowded_streets(has_blanks: Bool) {
   var rng = random.new(9)
   var trips = List.filled_by(200_000, _ => {
-    var at = rng.below(12)
-    segments = List.filled_by(rng.between(1, 15), _ => {
-      at = (at + if rng.chance(0.2) { rng.below(4) } else { 1 }) % 12
-      u32(at)
-    })
-
+    segments = crowded_trip(edit rng)
     Trip {
       segments,
       seconds: if rng.chance(0.7) { segments.map(_ => rng.below(1000)) } else { [] },
@@ -134,14 +129,18 @@ fn crowded_streets(has_blanks: Bool) {
   if has_blanks { add_stops(edit trips, edit rng) }
   for has_loop in [false, true] {
     if has_loop {
-      trips.push(Trip { segments: List.filled(5000, 12), seconds: List.filled(5000, 1) })
+      trips.push(Trip {
+        segments: List.filled(5000, crowded_road_count),
+        seconds: List.filled(5000, 1),
+      })
     }
 
     rng.shuffle(edit trips)
-    index = index_of(List.filled(13, Road { from: 0, to: 0 }), trips)
+    index = index_of(one_junction(crowded_road_count + 1), trips)
     for size in [1, 4, 7] { check_every_route(index, trips, size) }
     for _ in 0..20 {
-      check_estimate(index, trips, part_of_a_trip(trips, 15, edit rng), 1 << rng.below(18))
+      route = random_part(trips[rng.below(trips.size)].segments, 15, edit rng)
+      check_estimate(index, trips, route, 1 << rng.below(18))
     }
   }
 }
@@ -169,9 +168,8 @@ fn rare_passage(has_blanks: Bool) {
 fn endless_loop() {
   laps = 1_000_000
   lap: List<Segment> = [0, 1, 2]
-  roads = List.filled_by(3, at => Road { from: at, to: (at + 1) % 3 })
   index =
-    index_of(roads, [Trip { segments: lap.repeat(laps), seconds: [1, 300, 86_400].repeat(laps) }])
+    index_of(ring(3), [Trip { segments: lap.repeat(laps), seconds: [1, 300, 86_400].repeat(laps) }])
   half = laps / 2
   check(
     index.follow(lap.repeat(half)).times() == List.filled(half + 1, half * 86_701),
@@ -187,14 +185,13 @@ fn endless_loop() {
 fn loop_with_a_stop() {
   laps = 1_000_000
   lap: List<Segment> = [0, 1, 2]
-  roads = List.filled_by(3, at => Road { from: at, to: (at + 1) % 3 })
   trip = Trip {
     segments: lap.repeat(laps),
     seconds: [1, 300, 86_400].repeat(laps),
     blanks: [3 * 400_000 + 1],
   }
 
-  index = index_of(roads, [trip])
+  index = index_of(ring(3), [trip])
 
   // There are 400,000 whole laps before the stop, and 599,999 after it.
   check(
@@ -208,11 +205,6 @@ fn loop_with_a_stop() {
     "pieces that avoid a stop",
   )
   check(estimate.total == laps * 86_701, "those pieces' total")
-}
-
-fn part_of_a_trip(trips: [Trip], max_size: Int, edit rng: random.Rng) -> List<Segment> {
-  trip = trips[rng.below(trips.size)].segments
-  trip[rng.below(trip.size)..].first_items(rng.between(1, max_size)).list()
 }
 
 fn check_estimate(index: Index, trips: [Trip], route: [Segment], min_passages: Int) {

@@ -2,18 +2,14 @@
 
 import random
 import tripindex { Builder, Index, Road, Segment }
+import ../test/support/trips { index_of, one_junction }
 
 pub data World { roads: List<Road>, trips: List<List<Segment>> }
 
-pub fn World.index(self) -> Index {
-  var builder = Builder(@roads)
-  for trip in @trips { builder.add(trip) }
-  builder.finish()
-}
+pub fn World.index(self) -> Index { index_of(@roads, @trips) }
 
-// Roads that all start and end at one junction, so that any list of them can be driven.
 pub fn loops(road_count: Size, take trips: List<List<Segment>>) -> World {
-  World { roads: List.filled(road_count, Road { from: 0, to: 0 }), trips }
+  World { roads: one_junction(road_count), trips }
 }
 
 // A few junctions, so that loops, dead ends, parallel roads and repeated trips are all common.
