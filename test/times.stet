@@ -4,14 +4,8 @@ import random
 import tripindex { Builder, Index, Road, Segment }
 import ../demo/city { random_city }
 import ./support/check { check }
-import ./support/trips { crowded_road_count, crowded_trip, one_junction, random_part, ring }
-
-// An untimed trip has no seconds. `blanks` are the positions of those that it leaves blank.
-data Trip { segments: List<Segment>, seconds: List<Int>, blanks: List<Int> = [] }
-
-// The time of the trip's passage from position `start` up to `end`.
-fn Trip.time(self, start: Int, end: Int) -> Int? {
-  if @blanks.any(at => start <= at < end) { none } else { @seconds[start..end].sum() }
+import ./support/trips {
+  Trip, crowded_road_count, crowded_trip, one_junction, random_part, ring, timed_index,
 }
 
 fn main() {
@@ -26,28 +20,12 @@ fn main() {
   loop_with_a_stop()
 }
 
-fn index_of(roads: [Road], trips: [Trip]) -> Index {
-  var builder = Builder(roads.list())
-  for trip in trips {
-    if trip.seconds.is_empty() {
-      builder.add(trip.segments)
-    } else if trip.blanks.is_empty() {
-      builder.add_timed(trip.segments, trip.seconds)
-    } else {
-      var seconds = trip.seconds.map(time => some(time))
-      for at in trip.blanks { seconds[at] = none }
-      builder.add_partly_timed(trip.segments, seconds)
-    }
-  }
-
-  builder.finish()
-}
-
 // Leaves one time in thirty blank.
 fn add_stops(edit trips: [Trip], edit rng: random.Rng) {
   for edit trip in trips {
-    for at in 0..trip.seconds.size {
-      if rng.below(30) == 0 { trip.blanks.push(at) }
+    edit seconds = trip.seconds else continue
+    for edit time in seconds {
+      if rng.below(30) == 0 { time = none }
     }
   }
 }
@@ -56,11 +34,9 @@ fn add_stops(edit trips: [Trip], edit rng: random.Rng) {
 fn whole_day(width: Int, spacing: Int) {
   var rng = random.new(8)
   (roads, trips) = city_trips(width, spacing, edit rng)
-  index = index_of(roads, trips)
+  index = timed_index(roads, trips)
   check_size(index, roads, trips)
-  for at in 0..trips.size by 100 * spacing {
-    check(index.follow(trips[at].segments).times().has(trips[at].seconds.sum()), "a trip's time")
-  }
+  for at in 0..trips.size by 100 * spacing { check_own_times(index, trips[at]) }
 
   for _ in 0..3 {
     route = random_part(trips[rng.below(trips.size)].segments, 30, edit rng)
@@ -73,21 +49,10 @@ fn delivery_day(width: Int) {
   var rng = random.new(10)
   var (roads, trips) = city_trips(width, 1, edit rng)
   add_stops(edit trips, edit rng)
-  index = index_of(roads, trips)
+  index = timed_index(roads, trips)
   check_size(index, roads, trips)
 
-  for at in 0..trips.size by 500 {
-    trip = trips[at]
-    var start = 0
-    for end in trip.blanks + [trip.segments.size] {
-      if start < end {
-        times = index.follow(trip.segments[start..end]).times()
-        check(times.has(trip.seconds[start..end].sum()), "the time between two stops")
-      }
-
-      start = end + 1
-    }
-  }
+  for at in 0..trips.size by 500 { check_own_times(index, trips[at]) }
 
   for _ in 0..3 {
     route = random_part(trips[rng.below(trips.size)].segments, 30, edit rng)
@@ -95,12 +60,26 @@ fn delivery_day(width: Int) {
   }
 }
 
+// Each part of a timed trip between its blanks, or all of it if it has none, has the trip's time.
+fn check_own_times(index: Index, trip: Trip) {
+  seconds = trip.seconds else panic("the trip is untimed")
+  var start = 0
+  for timed in seconds.split_where(time => time is none) {
+    if not timed.is_empty() {
+      times = index.follow(trip.segments[start..start + timed.size]).times()
+      check(times.has(sum_of(timed) else panic("a blank")), "a trip's own time")
+    }
+
+    start += timed.size + 1
+  }
+}
+
 fn city_trips(width: Int, spacing: Int, edit rng: random.Rng) -> (List<Road>, List<Trip>) {
   town = random_city(width, edit rng)
   trips = List.filled_by(1_000_000, at => {
     segments = town.random_trip(edit rng)
-    seconds = if at % spacing == 0 { segments.map(_ => rng.below(240)) } else { [] }
-    Trip { segments, seconds }
+    if at % spacing != 0 { return Trip { segments, seconds: none } }
+    Trip { segments, seconds: segments.map(_ => some(rng.below(240))) }
   })
 
   (town.roads, trips)
@@ -110,7 +89,7 @@ fn check_size(index: Index, roads: [Road], trips: [Trip]) {
   var untimed = Builder(roads.list())
   for trip in trips { untimed.add(trip.segments) }
   added = index.size_in_bytes() - untimed.finish().size_in_bytes()
-  timed_size = trips.sum(trip => trip.seconds.size - trip.blanks.size)
+  timed_size = trips.sum(trip => trip.seconds?.count(time => time is not none) else 0)
   check(timed_size <= added <= 3 * timed_size, "at most three bytes for a timed segment")
 }
 
@@ -120,10 +99,8 @@ fn crowded_streets(has_blanks: Bool) {
   var rng = random.new(9)
   var trips = List.filled_by(200_000, _ => {
     segments = crowded_trip(edit rng)
-    Trip {
-      segments,
-      seconds: if rng.chance(0.7) { segments.map(_ => rng.below(1000)) } else { [] },
-    }
+    if not rng.chance(0.7) { return Trip { segments, seconds: none } }
+    Trip { segments, seconds: segments.map(_ => some(rng.below(1000))) }
   })
 
   if has_blanks { add_stops(edit trips, edit rng) }
@@ -131,12 +108,12 @@ fn crowded_streets(has_blanks: Bool) {
     if has_loop {
       trips.push(Trip {
         segments: List.filled(5000, crowded_road_count),
-        seconds: List.filled(5000, 1),
+        seconds: List.filled(5000, some(1)),
       })
     }
 
     rng.shuffle(edit trips)
-    index = index_of(one_junction(crowded_road_count + 1), trips)
+    index = timed_index(one_junction(crowded_road_count + 1), trips)
     for size in [1, 4, 7] { check_every_route(index, trips, size) }
     for _ in 0..20 {
       route = random_part(trips[rng.below(trips.size)].segments, 15, edit rng)
@@ -168,8 +145,9 @@ fn rare_passage(has_blanks: Bool) {
 fn endless_loop() {
   laps = 1_000_000
   lap: List<Segment> = [0, 1, 2]
-  index =
-    index_of(ring(3), [Trip { segments: lap.repeat(laps), seconds: [1, 300, 86_400].repeat(laps) }])
+  lap_seconds: List<Int?> = [1, 300, 86_400]
+  trip = Trip { segments: lap.repeat(laps), seconds: lap_seconds.repeat(laps) }
+  index = timed_index(ring(3), [trip])
   half = laps / 2
   check(
     index.follow(lap.repeat(half)).times() == List.filled(half + 1, half * 86_701),
@@ -185,13 +163,11 @@ fn endless_loop() {
 fn loop_with_a_stop() {
   laps = 1_000_000
   lap: List<Segment> = [0, 1, 2]
-  trip = Trip {
-    segments: lap.repeat(laps),
-    seconds: [1, 300, 86_400].repeat(laps),
-    blanks: [3 * 400_000 + 1],
-  }
-
-  index = index_of(ring(3), [trip])
+  lap_seconds: List<Int?> = [1, 300, 86_400]
+  var seconds = lap_seconds.repeat(laps)
+  seconds[3 * 400_000 + 1] = none
+  trip = Trip { segments: lap.repeat(laps), seconds }
+  index = timed_index(ring(3), [trip])
 
   // There are 400,000 whole laps before the stop, and 599,999 after it.
   check(
@@ -224,9 +200,10 @@ fn check_estimate(index: Index, trips: [Trip], route: [Segment], min_passages: I
 fn check_every_route(index: Index, trips: [Trip], size: Size) {
   var all = Map<List<Segment>, List<Int>>()
   for trip in trips {
-    for at in 0..trip.seconds.size - size + 1 {
+    seconds = trip.seconds else continue
+    for at in 0..seconds.size - size + 1 {
       edit times = all.get_or_insert(trip.segments[at..at + size], [])
-      if trip.time(at, at + size) is some(time) { times.push(time) }
+      if sum_of(seconds[at..at + size]) is some(time) { times.push(time) }
     }
   }
 
@@ -239,12 +216,20 @@ fn check_every_route(index: Index, trips: [Trip], size: Size) {
 fn read_every_trip(trips: [Trip], route: [Segment]) -> List<Int> {
   var times = List<Int>()
   for trip in trips {
-    for at in 0..trip.seconds.size {
+    seconds = trip.seconds else continue
+    for at in 0..seconds.size {
       if trip.segments[at] == route[0] and trip.segments[at..].starts_with(route) {
-        times.push(trip.time(at, at + route.size) else continue)
+        times.push(sum_of(seconds[at..at + route.size]) else continue)
       }
     }
   }
 
   times.sorted()
+}
+
+// There's no sum if one of the times is blank.
+fn sum_of(seconds: [Int?]) -> Int? {
+  var sum = 0
+  for time in seconds { sum += try time }
+  sum
 }

@@ -1,7 +1,8 @@
 import random
 import tripindex { BadPercentile, Builder, Estimate, TimedPiece }
+import ../test/support/trips { timed_index }
 import ./plain
-import ./worlds { World, block_roads, commuter_world, loops, random_world, six_trips, timed_index }
+import ./worlds { World, block_roads, commuter_world, loops, random_world, six_trips }
 
 fn piece(start: Size, end: Size, count: Size, time: Int?) -> TimedPiece {
   TimedPiece { start, end, count, is_thin: false, time }

@@ -1,7 +1,8 @@
 // The order in which trips are added changes no answer, nor the index's size.
 
 import random
-import ./worlds { World, commuter_world, random_world, timed_index }
+import ../test/support/trips { timed_index }
+import ./worlds { World, commuter_world, random_world }
 
 fn shuffled(world: World, edit rng: random.Rng) -> World {
   var trips = copy world.trips

@@ -1,7 +1,8 @@
 import random
 import tripindex { BadPercentile }
+import ../test/support/trips { Trip, timed_index }
 import ./plain
-import ./worlds { Trip, block_roads, loops, six_trips, timed_index }
+import ./worlds { block_roads, loops, six_trips }
 
 test "a percentile is the shortest time that enough of them don't exceed" {
   index = six_trips()

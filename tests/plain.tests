@@ -1,6 +1,6 @@
 // A slow version of the package, written from the spec, that reads every trip for every answer.
 
-import ./worlds { Trip }
+import ../test/support/trips { Trip }
 
 pub fn count(trips: [List<u32>], route: [u32]) -> Int {
   var total = 0

@@ -3,7 +3,8 @@
 import random
 import sim
 import tripindex { Index }
-import ./worlds { commuter_world, loops, random_world, timed_index }
+import ../test/support/trips { timed_index }
+import ./worlds { commuter_world, loops, random_world }
 
 fn bytes_to_copy(index: Index) -> Int {
   var twin: Index? = none

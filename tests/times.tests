@@ -1,9 +1,8 @@
 import random
 import tripindex { Builder, NextTurns, TimeError, Turn }
+import ../test/support/trips { Trip, timed_index }
 import ./plain
-import ./worlds {
-  Trip, World, block_roads, commuter_world, loops, random_world, six_trips, timed_index,
-}
+import ./worlds { World, block_roads, commuter_world, loops, random_world, six_trips }
 
 test "timed trips count like any others" {
   index = six_trips()

@@ -2,7 +2,7 @@
 
 import random
 import tripindex { Builder, Index, Road, Segment }
-import ../test/support/trips { index_of, one_junction }
+import ../test/support/trips { Trip, index_of, one_junction }
 
 pub data World { roads: List<Road>, trips: List<List<Segment>> }
 
@@ -68,8 +68,6 @@ pub fn block_roads() -> List<Road> {
   [(10, 11), (11, 12), (12, 13), (12, 14), (13, 10)].map(((from, to)) => Road { from, to })
 }
 
-pub data Trip { segments: List<Segment>, seconds: List<Int?>? }
-
 // Gives times to none of the trips, a few, about half or all. If `has_blanks`, some share of those
 // times are left blank.
 pub fn World.timed_trips(self, has_blanks: Bool, edit rng: random.Rng) -> List<Trip> {
@@ -82,19 +80,6 @@ pub fn World.timed_trips(self, has_blanks: Bool, edit rng: random.Rng) -> List<T
       segments.map(_ => if rng.chance(blank_share) { none } else { rng.between(0, longest) })
     Trip { segments, seconds }
   })
-}
-
-pub fn timed_index(roads: [Road], trips: [Trip]) -> Index {
-  var builder = Builder(roads.list())
-  for trip in trips {
-    match trip.seconds {
-      none => builder.add(trip.segments)
-      some(seconds) if seconds.has(none) => builder.add_partly_timed(trip.segments, seconds)
-      some(seconds) => builder.add_timed(trip.segments, seconds.filter_map(time => time))
-    }
-  }
-
-  builder.finish()
 }
 
 // Four timed trips and two untimed ones on those roads.

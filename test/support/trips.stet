@@ -9,6 +9,22 @@ pub fn index_of(roads: [Road], trips: [List<Segment>]) -> Index {
   builder.finish()
 }
 
+// An untimed trip has no `seconds`, and a blank is a none among them.
+pub data Trip { segments: List<Segment>, seconds: List<Int?>? }
+
+pub fn timed_index(roads: [Road], trips: [Trip]) -> Index {
+  var builder = Builder(roads.list())
+  for trip in trips {
+    match trip.seconds {
+      none => builder.add(trip.segments)
+      some(seconds) if seconds.has(none) => builder.add_partly_timed(trip.segments, seconds)
+      some(seconds) => builder.add_timed(trip.segments, seconds.filter_map(time => time))
+    }
+  }
+
+  builder.finish()
+}
+
 // Each road leads to the next, and the last to road 0.
 pub fn ring(road_count: Size) -> List<Road> {
   List.filled_by(road_count, at => Road { from: at, to: (at + 1) % road_count })
