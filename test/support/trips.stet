@@ -25,6 +25,16 @@ pub fn timed_index(roads: [Road], trips: [Trip]) -> Index {
   builder.finish()
 }
 
+// Leaves one time in thirty blank.
+pub fn add_stops(edit trips: [Trip], edit rng: random.Rng) {
+  for edit trip in trips {
+    edit seconds = trip.seconds else continue
+    for edit time in seconds {
+      if rng.below(30) == 0 { time = none }
+    }
+  }
+}
+
 // Each road leads to the next, and the last to road 0.
 pub fn ring(road_count: Size) -> List<Road> {
   List.filled_by(road_count, at => Road { from: at, to: (at + 1) % road_count })
