@@ -244,7 +244,7 @@ A call panics if one of these checks fails. Only tests show that none does, even
 - Both sorts put the cars in order of their whole history.
 - The order in which trips were added changes no answer, nor the index's size.
 - `size_in_bytes` is exactly the memory that a copy of the index asks for. The allocator rounds each large list up, which can take a few MB more.
-- test/memory.stet, edges.stet, shapes.stet and formula.stet check the limit of three bytes, and the formula, on a million trips of each of 22 shapes. Some are at the limit's edge, and some are drawn at random.
+- The scripts test/memory_*.stet check the limit of three bytes, and the formula, on a million trips of each of 22 shapes. Some are at the limit's edge, and some are drawn at random.
 - test/large.stet checks answers on up to a million trips, including those for every route of a few sizes that was driven.
 - The scripts test/times_*.stet check times and estimates on up to a million city trips, that times add at most three bytes a segment there, and that one passage is found quickly among millions of other cars. They do so both without blanks and with one time in thirty blank.
 - test/capacity.stet fills an index to its last place with laps of a ring, and checks its answers. slow/capacity.stet does so with times and with a blank, and takes about 10 GB, so it's run by hand. No other test has an index of more than 150 MB, and none has more than a few million cars on one segment.

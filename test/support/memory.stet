@@ -1,15 +1,16 @@
-// Days of a million city trips, and the check of the memory that their times add to an index.
+// Days of a million city trips, and the check of the memory that their times add to an index. The
+// scripts test/memory_*.stet each run it on other days.
 
 import random
 import tripindex { Builder, Segment }
-import ../demo/city { City, Heading, Junction, random_city }
-import ./support/check { check }
-import ./support/trips { index_of }
+import ../../demo/city { City, Heading, Junction, random_city }
+import ./check { check }
+import ./trips { index_of }
 
 pub const trip_count = 1_000_000
 
 // The promise of three bytes covers trips that average at least five segments, and turn no more
-// often than the ten legs in memory.stet do.
+// often than the ten legs in memory_drivers.stet do.
 pub const min_size = 5
 pub const max_turn_share = 3.0 / 8.0
 
@@ -64,7 +65,8 @@ pub fn Day.check(self, limit: F64, limit_with_blanks: F64) {
     timed = List.filled_by(trip_count.ceil_div(spacing), at => @trips[at * spacing])
     segments = timed.sum(trip => trip.size)
     cost = F64(@timed_size(spacing, has_blanks) - untimed) / F64(segments)
-    allowed = min(most, formula(timed, straight_on, spacing) / F64(segments))
+    turns = timed.sum(trip => turn_count(trip, straight_on))
+    allowed = min(most, formula(segments, timed.size, turns, spacing) / F64(segments))
     Console.print(
       "{@name}, 1 in {spacing} timed, blanks {has_blanks}: "
         + "{cost.to_fixed(2)} bytes a segment, of {allowed.to_fixed(2)}"
@@ -88,7 +90,7 @@ fn Day.timed_size(self, spacing: Int, has_blanks: Bool) -> Int {
   builder.finish().size_in_bytes()
 }
 
-// The steps that README.md doesn't count as turns.
+// The steps that are the commonest way both out of one segment and into the next.
 fn Day.commonest_ways(self) -> Set<(Segment, Segment)> {
   var counts = Map<(Segment, Segment), Int>()
   for trip in @trips {
@@ -104,15 +106,26 @@ fn Day.commonest_ways(self) -> Set<(Segment, Segment)> {
   Set.of(counts.keys().filter(((from, to)) => ways_out[from].1 == to and ways_in[to].1 == from))
 }
 
-// The bytes that README.md allows for the times of some trips, which are one in `spacing`.
-fn formula(timed: [List<Segment>], straight_on: Set<(Segment, Segment)>, spacing: Int) -> F64 {
-  var segments = 0, turns = 0
-  for trip in timed {
-    segments += trip.size
-    for at in 1..trip.size { turns += Int(not straight_on.has((trip[at - 1], trip[at]))) }
-  }
-
-  per_turn = F64(9 + segments.bit_width()) / 8.0
-  extra = if spacing == 1 { 0.0 } else { (3.0 + F64(spacing).log2()) / 8.0 }
-  1.1 * F64(segments) + (1.8 + extra) * F64(timed.size) + (per_turn + extra) * F64(turns)
+// README.md also counts a step across a cut. Leaving those out only makes the check stricter.
+fn turn_count(trip: [Segment], straight_on: Set<(Segment, Segment)>) -> Int {
+  var turns = 0
+  for at in 1..trip.size { turns += Int(not straight_on.has((trip[at - 1], trip[at]))) }
+  turns
 }
+
+// The README's 8 million segments, below which a position among them fits in so many bits.
+const eight_million_bits = 23
+
+// The bytes that README.md allows for the times of some trips, which are one in `spacing` of all.
+pub fn formula(segments: Int, trips: Int, turns: Int, spacing: Int) -> F64 {
+  // This is negative below 4 million segments, where the check is stricter than README.md.
+  doublings = segments.bit_width() - eight_million_bits
+  (per_segment, per_trip, per_turn) = (1.1, 1.8, 4.0 + F64(doublings) / 8.0)
+  for_untimed = if spacing == 1 { 0.0 } else { (3.0 + F64(spacing).log2()) / 8.0 }
+  per_segment * F64(segments)
+    + (per_trip + for_untimed) * F64(trips)
+    + (per_turn + for_untimed) * F64(turns)
+}
+
+expect formula(8_000_000, 0, 1000, 1) - formula(8_000_000, 0, 0, 1) == 4000.0
+expect formula(25_000_000, 0, 1000, 1) - formula(25_000_000, 0, 0, 1) == 4250.0

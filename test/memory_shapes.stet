@@ -2,7 +2,7 @@
 // those that the promise covers.
 
 import random
-import ./days { Shape, max_turn_share, min_size }
+import ./support/memory { Shape, max_turn_share, min_size }
 
 fn main() {
   var rng = random.new(3)

@@ -2,7 +2,7 @@
 // of three bytes, so that only the formula in README.md holds.
 
 import random
-import ./days { Shape }
+import ./support/memory { Shape }
 
 fn main() {
   var rng = random.new(4)

@@ -3,7 +3,7 @@
 import random
 import tripindex { Segment }
 import ../demo/city { City, Junction, random_city }
-import ./days { Day, heading, trip_count }
+import ./support/memory { Day, heading, trip_count }
 
 fn main() {
   ten_legs().check(3.0, 3.0)

@@ -2,7 +2,7 @@
 // from crowded roads to nearly empty ones.
 
 import random
-import ./days { Shape, max_turn_share, min_size }
+import ./support/memory { Shape, max_turn_share, min_size }
 
 fn main() {
   var rng = random.new(3)
