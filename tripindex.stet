@@ -5,6 +5,8 @@
 
 pub module
 
+part core/estimating
+
 import ./core/building
 import ./core/division { covers, is_enough_or_flagged }
 import ./core/following { find_turns }
@@ -248,20 +250,21 @@ pub fn Passages.count(self) -> Size { @visits.count }
 pub fn Passages.timed_count(self) -> Size {
   claim result == @full_timed_count()
 
-  @count_timed(Int.max_value())
+  @timed_count_until(Int.max_value())
 }
 
+// The count that `timed_count` gives, for claims.
 pub spec fn Passages.full_timed_count(self) -> Int {
   all = @index.times else return 0
   all.full_count(@index.records, @visits, @route_size)
 }
 
-// The count may stop short once it has reached `enough`.
-fn Passages.count_timed(self, enough: Int) -> Size {
+// Unlike `timed_count`, this may stop short once it has reached `enough`.
+fn Passages.timed_count_until(self, enough: Int) -> Size {
   claim min(enough, @full_timed_count()) <= result <= @full_timed_count()
 
   all = @index.times else return 0
-  all.count(@index.records, @visits, @route_size, enough)
+  all.count_until(@index.records, @visits, @route_size, enough)
 }
 
 // The seconds that each timed passage took, from the start of the route's first segment to the end
@@ -342,7 +345,7 @@ pub spec fn Estimate.division(self) -> List<Piece> {
   })
 }
 
-// The `timed_count` of the passages that `follow` gives for a route.
+// The `timed_count` of the passages that `follow` gives for a route, for claims.
 pub spec fn Index.timed_count_of(self, route: [Segment]) -> Int {
   if @follow(route) returns passages { return passages.full_timed_count() }
   0
@@ -395,92 +398,9 @@ pub fn Index.estimate(self, route: [Segment], min_passages: Int, percentile: Int
   Estimate { pieces, total: total_time(pieces) }
 }
 
-fn Index.divide_timed(self, route: [Segment], min_passages: Int) -> List<Piece> {
-  require route.size > 0
-  claim covers(result, route.size)
-  claim every piece in result {
-    is_enough_or_flagged(piece, min_passages) and @is_longest_timed(route, piece, min_passages)
-  }
-
-  if min_passages <= 0 {
-    return [Piece { start: 0, end: route.size, count: @count_timed(route), is_thin: false }]
-  }
-
-  var pieces = List<Piece>(), start: Size = 0
-  while start < route.size {
-    decreases route.size - start
-
-    reached = @furthest_timed(route, start, min_passages)
-    end = max(reached, start + 1)
-    pieces.push(Piece {
-      start,
-      end,
-      count: @count_timed(route[start..end]),
-      is_thin: reached == start,
-    })
-
-    start = end
-  }
-
-  pieces
-}
-
-// Returns the end of the longest part from `start` that has enough timed passages, or `start` if
-// none has. That takes a few counts for each doubling of its length.
-fn Index.furthest_timed(self, route: [Segment], start: Size, min_passages: Int) -> Size {
-  require start <= route.size
-  claim start <= result <= route.size
-  claim result == start or @timed_count_of(route[start..result]) >= min_passages
-  claim result == route.size or @timed_count_of(route[start..result + 1]) < min_passages
-
-  var end = start, too_far = route.size + 1
-  while end + 1 < too_far {
-    invariant start <= end < too_far <= route.size + 1
-
-    // The part up to `end` has enough, and the one up to `too_far` doesn't.
-    invariant end == start or @timed_count_of(route[start..end]) >= min_passages
-    invariant too_far > route.size or @timed_count_of(route[start..too_far]) < min_passages
-    decreases too_far - end
-
-    // The part doubles for as long as that's no more than half of what's left to search.
-    tried = end + min(max(end - start, 1), (too_far - end) / 2)
-    if @has_enough_timed(route[start..tried], min_passages) { end = tried } else { too_far = tried }
-  }
-
-  end
-}
-
-fn Index.count_timed(self, part: [Segment]) -> Size {
-  claim result == @timed_count_of(part)
-
-  @follow_part(part).timed_count()
-}
-
-fn Index.has_enough_timed(self, part: [Segment], min_passages: Int) -> Bool {
-  claim result == (@timed_count_of(part) >= min_passages)
-
-  @follow_part(part).count_timed(min_passages) >= min_passages
-}
-
-fn Index.follow_part(self, part: [Segment]) -> Passages {
-  from self
-
-  @follow(part) catch _ {
-    panic("a part of a route that can be driven can be driven too")
-  }
-}
-
 // There's a total just when every piece has a time, and then it's their sum.
 pub spec fn is_total(pieces: [TimedPiece], total: Int?) -> Bool {
   sum = total else return any piece in pieces { piece.time is none }
   (every piece in pieces { piece.time is not none })
     and sum == pieces.sum(piece => piece.time else 0)
-}
-
-fn total_time(pieces: [TimedPiece]) -> Int? {
-  claim is_total(pieces, result)
-
-  var total = 0
-  for piece in pieces { total += try piece.time }
-  total
 }

@@ -177,7 +177,13 @@ fn Times.count_among(self, candidates: Candidates) -> Size {
 
 // How many of the visits are timed on all of the `route_size` segments that ended with them. With
 // blanks they have to be read, so the count may stop short once it has reached `enough`.
-pub fn Times.count(self, records: Records, visits: Visits, route_size: Size, enough: Int) -> Size {
+pub fn Times.count_until(
+  self,
+  records: Records,
+  visits: Visits,
+  route_size: Size,
+  enough: Int,
+) -> Size {
   spec full = @full_count(records, visits, route_size)
   claim min(enough, full) <= result <= full
 
@@ -197,7 +203,7 @@ pub fn Times.count(self, records: Records, visits: Visits, route_size: Size, eno
   count
 }
 
-// What `count` gives if it doesn't stop short.
+// What `count_until` gives if it doesn't stop short.
 pub spec fn Times.full_count(self, records: Records, visits: Visits, route_size: Size) -> Int {
   if @candidates(records, visits) returns all {
     if @has_blanks { return @count_from(all, all.start, route_size) }
