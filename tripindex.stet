@@ -113,9 +113,7 @@ pub fn Builder.add_timed(edit self, trip: [Segment], seconds: [Int])
   }
 
   @check_times(trip, seconds)
-  number = @trip_count
-  @add(trip)
-  @timed.add(number, seconds.size, at => seconds[at])
+  @add_with_times(trip, at => seconds[at])
 }
 
 // Adds a trip as `add_timed` does, but any of its times may be none, which leaves it blank. The
@@ -151,11 +149,20 @@ pub fn Builder.add_partly_timed(edit self, trip: [Segment], seconds: [Int?])
   }
 
   @check_times(trip, seconds.map(time => time else 0))
-  number = @trip_count
-  @add(trip)
 
   // A trip with only blanks needs no memory for times.
-  if seconds.any(time => time is not none) { @timed.add(number, seconds.size, at => seconds[at]) }
+  if seconds.all(time => time is none) { return @add(trip) }
+  @add_with_times(trip, at => seconds[at])
+}
+
+// Adds a trip whose times have been checked. `time_at` gives its time at each position.
+inline fn Builder.add_with_times(edit self, trip: [Segment], time_at: pure fn(Int) -> Int?)
+    fails RouteError | Full {
+  // `finish` matches seconds to their trip by its number, which is the count before it was added.
+  // They can't be stored first, since the trip may yet be refused.
+  number = @trip_count
+  @add(trip)
+  @timed.add(number, trip.size, time_at)
 }
 
 // If the times have a fault, any fault in the segments is reported in its place.
