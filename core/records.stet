@@ -21,6 +21,7 @@ import ./layout { District, Layout }
 import ./network { Segment }
 import ./reaches { Table }
 import ./runs { Offset, Run, Shape }
+import ./table_or_first { TableOrFirst }
 
 const header_size = 9
 const exit_size = 14
@@ -39,9 +40,7 @@ type Summary {
   // How many stretches include the segment, and how many began at or before its place.
   visit_count: u32 = 0,
   entered: u32 = 0,
-  // The number of its street's table. If there's none, this is the complement of the number of the
-  // street's first stretch, which the index's capacity makes too large to be a table's.
-  table: u32 = u32.max_value(),
+  table_or_first: TableOrFirst = TableOrFirst.of_first(0),
   // Where it is in its street.
   position: u8 = 0,
   // The two parts of where its record starts.
@@ -51,13 +50,19 @@ type Summary {
 
 inline fn Summary.start(self) -> Offset { (Int(@start_high) << 32) + @start_low }
 
+// The table of a segment's street, if it has one.
+inline fn Records.table(self, summary: Summary) -> read Table? {
+  from self
+
+  summary.table_or_first.table(@tables)
+}
+
 // Where a segment that was driven is in its street.
 pub inline fn Records.position(self, segment: Segment) -> u8 { @summaries[segment].position }
 
 // The number of the first stretch in the street of a segment that was driven.
 pub inline fn Records.first_in_street(self, segment: Segment) -> u32 {
-  table = @summaries[segment].table
-  @tables.get(table)?.first else ~table
+  @summaries[segment].table_or_first.first(@tables)
 }
 
 pub inline fn Records.prefetch_summary(self, segment: Segment) { @summaries.prefetch(segment) }
@@ -104,7 +109,7 @@ pub inline fn Records.find_exit(self, segment: Segment, next: Segment) -> Exit {
 // Asks for the reaches of the first cars that took an exit to `next`. Most exits have few enough
 // that this covers whichever of them the turn will give.
 pub inline fn Records.prefetch_arrivals(self, exit: Exit, next: Segment) {
-  table = @tables.get(@summaries[next].table) else return
+  table = @table(@summaries[next]) else return
   for line in 0..prefetched_lines / 2 {
     @bytes.prefetch(table.at + exit.arrival - table.first + 64 * line)
   }
@@ -161,7 +166,7 @@ pub spec fn Records.left(self, visits: Visits, stretch: [Segment], steps: Int) -
   require 0 <= steps < stretch.size
 
   summary = @summaries.get(visits.segment) else return visits.count
-  table = @tables.get(summary.table) else return @left_without_table(visits, stretch, steps).count
+  table = @table(summary) else return @left_without_table(visits, stretch, steps).count
   table.left(@bytes, visits.cars(summary), steps)
 }
 
@@ -209,7 +214,7 @@ pub inline fn Records.drive(
 
   if stretch.size == 1 { return (0, visits) }
   summary = @summaries[visits.segment]
-  table = @tables.get(summary.table) else return @drive_without_table(visits, stretch, min_count)
+  table = @table(summary) else return @drive_without_table(visits, stretch, min_count)
   (steps, count) = table.drive(@bytes, visits.cars(summary), u8(stretch.size - 1), min_count)
   (steps, Visits { ..visits, segment: stretch[steps], count })
 }
@@ -250,7 +255,7 @@ pub inline fn Records.each_turn(self, visits: Visits, report: fn(Segment, u32)) 
   // Of a few cars, often none leave the street, which its table can tell without any runs.
   summary = @summaries[visits.segment]
   var leaving = visits.count
-  if @tables.get(summary.table) is some(table) and Int(summary.position) + 1 < table.street_size {
+  if @table(summary) is some(table) and Int(summary.position) + 1 < table.street_size {
     leaving -= table.drive(@bytes, visits.cars(summary), 1, 0).1
   }
 

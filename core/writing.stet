@@ -23,20 +23,26 @@ pub simd fn write(layout: Layout, district: District, exits: [u32]) -> Written {
 
     exit_bounds = layout.exits.bounds[start..end + 1]
     run_count = taken.runs(exit_bounds[0], exit_bounds[end - start]).size
-    var table = ~first
+    var table_or_first = TableOrFirst.of_first(first)
     if end - start > 1 and last - first <= max_stretches_per_run * run_count {
       own = reaches_of(
         exits[first - district.stretches.0..last - district.stretches.0],
         exit_bounds,
       )
-      table = u32(written.tables.size)
+      table_or_first = TableOrFirst.of_table(u32(written.tables.size))
       written.tables.push(reaches.write(edit written.bytes, own, first, u16(end - start)))
     }
 
     var left = first
     for place in start..end {
       entered = layout.stretches_before(place + 1)
-      summary = Summary { visit_count: entered - left, entered, table, position: u8(place - start) }
+      summary = Summary {
+        visit_count: entered - left,
+        entered,
+        table_or_first,
+        position: u8(place - start),
+      }
+
       written.summaries.push(
         (layout.streets.segments[place], summary.starting_at(written.bytes.size))
       )
@@ -139,7 +145,8 @@ pub fn Records.new(segment_count: Size, districts: [Written]) -> Records {
     offset = bounds[number]
     for (segment, summary) in written.summaries {
       summaries[segment] = summary.starting_at(offset + summary.start())
-      if summary.table < written.tables.size { summaries[segment].table += u32(tables.size) }
+      summaries[segment].table_or_first =
+        summary.table_or_first.renumbered(written.tables, u32(tables.size))
     }
 
     for table in written.tables { tables.push(Table { ..table, at: offset + table.at }) }
