@@ -106,7 +106,7 @@ Most steps of a trip go straight on, so the index does no work for those:
 - A car keeps its number all along a street. So a record only has runs for the cars that turned off or ended, and going straight on leaves a range as it is.
 - A street also has a table of how far each car drove along it, which says at once how many of a range are left (core/reaches.stet). It takes two fifths of the index, and makes questions about five times faster. It's left out where trips repeat so much that it would dwarf the runs.
 
-Times are kept apart from the records. Each timed trip's seconds stay in the order that it drove them, in a byte each, with a running total now and then (core/seconds.stet). For each street that the trip drove, lists have the car's number there, how far it drove and where its seconds are (core/times.stet, core/tally.stet). So a route's range of cars leads straight to its timed passages. Trips' seconds are in the order of where they started, so that finding them takes only a few bits for a trip's first street.
+Times are kept apart from the records. Each timed trip's seconds stay in the order that it drove them, in a byte each, with a running total now and then (core/times/storing.stet). For each street that the trip drove, lists have the car's number there, how far it drove and where its seconds are (core/times/lists.stet). So a route's range of cars leads straight to its timed passages. Trips' seconds are in the order of where they started, so that finding them takes only a few bits for a trip's first street.
 
 A blank is one of a byte's values, and each running total also notes where the last blank was. So it's quick to tell whether a passage includes one, and then it's left out.
 

@@ -15,8 +15,9 @@ import ./core/percentiles { check_percentile, is_percentile }
 import ./core/records { Records, Visits }
 import ./core/routes { Network }
 import ./core/suffixes
-import ./core/timed { TimedTrips, are_valid_times, find_time_fault, is_first_time_fault }
-import ./core/times { Times }
+import ./core/times/checking { are_valid_times, find_time_fault, is_first_time_fault }
+import ./core/times/collecting { TimedTrips }
+import ./core/times/lists { Times }
 import ./core/trips { Trips }
 
 // One direction of a street, as in `Road { from: 4, to: 7 }`, where 4 and 7 are junctions.
@@ -29,7 +30,7 @@ pub type Segment = network.Segment
 pub type RouteError = network.RouteError
 
 // Why a trip's times can't be used: `wrong_count(segments, times)` or `out_of_range(at)`.
-pub type TimeError = timed.TimeError
+pub type TimeError = checking.TimeError
 
 // The `percentile` that was asked for isn't from 0 to 100.
 pub type BadPercentile = percentiles.BadPercentile

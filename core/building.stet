@@ -5,8 +5,8 @@ import ./layout { District, Layout }
 import ./records { Records, Written }
 import ./routes { Network }
 import ./sorting { Sorter, Unsuited }
-import ./timed { TimedTrips }
-import ./times { Times, timed_text }
+import ./times/collecting { TimedTrips }
+import ./times/lists { Times, timed_text }
 import ./transform
 import ./trips { Trips }
 

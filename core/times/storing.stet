@@ -1,6 +1,6 @@
-// The seconds that timed trips spent on their segments, with the trips laid end to end. Most take a
-// byte, and so does a blank. Any range of them can be added up, or searched for a blank, without
-// reading it all.
+// Stores the seconds that timed trips spent on their segments, with the trips laid end to end. Most
+// take a byte, and so does a blank. Any range of them can be added up, or searched for a blank,
+// without reading it all.
 
 import masks
 

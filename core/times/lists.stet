@@ -7,12 +7,12 @@
 // order. But no route tells those apart, so here the timed ones take the first of their numbers.
 
 import parallel
-import ./layout { Layout }
+import ../layout { Layout }
+import ../records { Records, Visits }
+import ./collecting { TimedTrips }
 import ./packed { Ascending, Cursor, Packed, Subset }
-import ./records { Records, Visits }
-import ./seconds { Seconds, lookahead }
+import ./storing { Seconds, lookahead }
 import ./tally { Tally, byte_for }
-import ./timed { TimedTrips }
 
 // How many stretches are read before a count first looks at whether it has enough.
 const first_batch = 256

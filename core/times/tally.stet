@@ -5,7 +5,7 @@
 // second byte for each stretch, where this takes half a bit.
 
 import masks
-import ./streets { max_street_size }
+import ../streets { max_street_size }
 
 // Reaches are compared a block at a time.
 const block_size = 64

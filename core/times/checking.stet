@@ -1,6 +1,6 @@
-// Which trips came with times, and the rule for which times are accepted.
+// The rule for which times a trip may come with.
 
-import ./seconds { Seconds, max_seconds }
+import ./storing { max_seconds }
 
 // Why a trip's times can't be used. `at` is the position of the first time at fault.
 pub type TimeError = wrong_count(segments: Int, times: Int) | out_of_range(at: Int)
@@ -45,20 +45,4 @@ pub fn find_time_fault(segment_count: Size, seconds: [Int]) -> TimeError? {
 
   if seconds.size != segment_count { return :wrong_count(segment_count, seconds.size) }
   :out_of_range(try seconds.find_where(time => not (0 <= time <= max_seconds)))
-}
-
-// How many trips of either kind were added before a timed one, and where its seconds start.
-pub data TimedTrip { number: u32, first: u32 }
-
-pub type TimedTrips { pub readonly all: List<TimedTrip>, pub readonly seconds: Seconds }
-
-pub fn TimedTrips.new() -> TimedTrips { TimedTrips { all: [], seconds: Seconds() } }
-
-// `time_at` gives the trip's time at each of `size` positions.
-pub inline fn TimedTrips.add(edit self, number: u32, size: Size, time_at: pure fn(Int) -> Int?) {
-  claim @all == old @all + [TimedTrip { number, first: u32((old @seconds).size()) }]
-  claim @seconds.all == (old @seconds).all + range_list(0, size).map(at => time_at(at))
-
-  @all.push(TimedTrip { number, first: u32(@seconds.size()) })
-  for at in 0..size { @seconds.push(time_at(at)) }
 }
