@@ -50,7 +50,7 @@ pub fn Times.count_until(
     decreases all.end - start
 
     batch = all.batch_from(start)
-    count += @timed_ends(batch, route_size).size
+    count += @timed_passage_ends(batch, route_size).size
     start = batch.end
   }
 
@@ -74,28 +74,28 @@ spec fn Times.count_from(self, all: Candidates, start: u32, route_size: Size) ->
   if not (all.start <= start < all.end) { return 0 }
   batch = all.batch_from(start)
   rest = @count_from(all, batch.end, route_size)
-  if @timed_ends(batch, route_size) returns ends { return ends.size + rest }
+  if @timed_passage_ends(batch, route_size) returns ends { return ends.size + rest }
   rest
 }
 
 // For each timed visit, the time of the `route_size` segments that ended with it, in no order.
 pub simd fn Times.list(self, records: Records, visits: Visits, route_size: Size) -> List<Int> {
-  ends = @timed_ends(@candidates(records, visits), route_size)
+  ends = @timed_passage_ends(@candidates(records, visits), route_size)
   List.filled_by(ends.size, at => {
     if ends.get(at + lookahead) is some(later) { @seconds.prefetch_sum(later - route_size, later) }
     @seconds.between(ends[at] - route_size, ends[at])
   })
 }
 
-// Those of the `ends` whose last `route_size` seconds have no blank.
-simd fn Times.timed_ends(self, candidates: Candidates, route_size: Size) -> List<Int> {
+// Those of the `passage_ends` that have no blank in the `route_size` seconds before them.
+simd fn Times.timed_passage_ends(self, candidates: Candidates, route_size: Size) -> List<Int> {
   // No time is made up from a blank, and no passage is lost to a blank that's outside it.
   claim every end in result { @seconds.has_times(end - route_size, end) }
-  claim every end in @ends(candidates) {
+  claim every end in @passage_ends(candidates) {
     if @seconds.has_times(end - route_size, end) { result.has(end) }
   }
 
-  var ends = @ends(candidates)
+  var ends = @passage_ends(candidates)
   if not @has_blanks { return ends }
   var kept = 0
   for at in 0..ends.size {
@@ -112,14 +112,14 @@ simd fn Times.timed_ends(self, candidates: Candidates, route_size: Size) -> List
   ends
 }
 
-// For each candidate that reaches the position, where its seconds up to and including that one end.
-inline fn Times.ends(self, candidates: Candidates) -> List<Int> {
+// The end of the passage in each candidate that reaches the position. The stretch's own end is
+// later by as many segments as it drove on.
+inline fn Times.passage_ends(self, candidates: Candidates) -> List<Int> {
   Candidates { start, end, position } = candidates
-  var found = List<Int>(), cursor = Cursor()
-  @reaches.each(start, end, position, (tally.Found { reach, is_first, index }) => {
-    last = if is_first { @first_lasts.read(edit cursor, index) } else { @other_lasts.get(index) }
-    found.push(Int(last) - (reach - position) + 1)
+  var ends = List<Int>(), cursor = Cursor()
+  @reaches.each(start, end, position, stretch => {
+    ends.push(@stretch_ends.read(edit cursor, stretch) - (stretch.reach - position))
   })
 
-  found
+  ends
 }

@@ -23,7 +23,7 @@ pub fn timed_text(layout: Layout, text: [u32], timed: TimedTrips) -> List<u32> {
 // A timed trip's first entry, and the ranges that it has in the text and in the builder's seconds.
 data Trip { entry: u32, turns: (u32, u32), seconds: (u32, u32) }
 
-data Stretch { number: u32 = 0, last: u32 = 0, reach: u8 = 0, is_first: Bool = false }
+data Stretch { number: u32 = 0, end: u32 = 0, reach: u8 = 0, is_first: Bool = false }
 
 // `text` is what `timed_text` returned.
 pub fn Times.new(layout: Layout, records: Records, text: [u32], take timed: TimedTrips) -> Times {
@@ -33,9 +33,8 @@ pub fn Times.new(layout: Layout, records: Records, text: [u32], take timed: Time
     () => timed.seconds.reordered(trips.map(trip => trip.seconds)),
   )
 
-  most = u32(seconds.size() - 1)
-  ((first_lasts, other_lasts), (numbers, reaches)) = parallel.both_complete(
-    () => (Ascending(lasts(stretches, true), most), Packed(lasts(stretches, false), most)),
+  (stretch_ends, (numbers, reaches)) = parallel.both_complete(
+    () => StretchEnds(stretches, u32(seconds.size())),
     () => {
       bytes = stretches.map(stretch => byte_for(stretch.reach, stretch.is_first))
       (Subset(distinct_numbers(stretches), layout.stretch_count()), Tally(bytes))
@@ -43,7 +42,7 @@ pub fn Times.new(layout: Layout, records: Records, text: [u32], take timed: Time
   )
 
   has_blanks = not seconds.is_clear(0, seconds.size())
-  Times { numbers, reaches, first_lasts, other_lasts, seconds, has_blanks }
+  Times { numbers, reaches, stretch_ends, seconds, has_blanks }
 }
 
 // In the order of their first stretches.
@@ -86,10 +85,6 @@ fn sorted_stretches(layout: Layout, records: Records, text: [u32], trips: [Trip]
   stretches
 }
 
-fn lasts(stretches: [Stretch], are_first: Bool) -> List<u32> {
-  stretches.filter_map(stretch => if stretch.is_first == are_first { stretch.last } else { none })
-}
-
 // Stretches with the same whole history were all traced to the first of their numbers.
 fn distinct_numbers(stretches: [Stretch]) -> List<u32> {
   var numbers = stretches.map(stretch => stretch.number)
@@ -110,7 +105,7 @@ simd fn trace_trip(
     (entry, exit) = (layout.turns[turns[at]], layout.turns[turns[at + 1]])
     reach = records.position(exit.from)
     end += u32(reach - records.position(entry.to)) + 1
-    stretch = Stretch { number, last: end - 1, reach, is_first: at == 0 }
+    stretch = Stretch { number, end, reach, is_first: at == 0 }
     if not exit.is_end() {
       number = records.first_after_turn(number, exit.from, exit.to)
     }
