@@ -90,9 +90,9 @@ pub simd fn Times.list(self, records: Records, visits: Visits, route_size: Size)
 // Those of the `passage_ends` that have no blank in the `route_size` seconds before them.
 simd fn Times.timed_passage_ends(self, candidates: Candidates, route_size: Size) -> List<Int> {
   // No time is made up from a blank, and no passage is lost to a blank that's outside it.
-  claim every end in result { @seconds.has_times(end - route_size, end) }
+  claim every end in result { @seconds.has_no_blank(end - route_size, end) }
   claim every end in @passage_ends(candidates) {
-    if @seconds.has_times(end - route_size, end) { result.has(end) }
+    if @seconds.has_no_blank(end - route_size, end) { result.has(end) }
   }
 
   var ends = @passage_ends(candidates)
@@ -105,7 +105,7 @@ simd fn Times.timed_passage_ends(self, candidates: Candidates, route_size: Size)
 
     end = ends[at]
     ends[kept] = end
-    kept += Int(@seconds.is_clear(end - route_size, end))
+    kept += Int(not @seconds.has_blank(end - route_size, end))
   }
 
   ends.truncate(kept)

@@ -41,7 +41,7 @@ pub fn Times.new(layout: Layout, records: Records, text: [u32], take timed: Time
     },
   )
 
-  has_blanks = not seconds.is_clear(0, seconds.size())
+  has_blanks = seconds.has_blank(0, seconds.size())
   Times { numbers, reaches, stretch_ends, seconds, has_blanks }
 }
 

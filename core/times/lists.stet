@@ -25,7 +25,7 @@ pub type Times {
   seconds: Seconds,
   has_blanks: Bool,
 }
-  claim @has_blanks or @seconds.has_times(0, @seconds.size())
+  claim @has_blanks or @seconds.has_no_blank(0, @seconds.size())
 
 pub fn Times.size_in_bytes(self) -> Int {
   @numbers.size_in_bytes()

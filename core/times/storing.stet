@@ -24,7 +24,7 @@ pub const lookahead = 8
 
 // What the segments before some position add up to, how many have an excess, and where those after
 // the last blank start.
-data Checkpoint { total: Int = 0, excess_count: u32 = 0, clear_from: u32 = 0 }
+data Checkpoint { total: Int = 0, excess_count: u32 = 0, after_last_blank: u32 = 0 }
 
 pub type Seconds {
   bytes: List<u8> = [],
@@ -48,7 +48,7 @@ spec fn are_right(checkpoints: [Checkpoint], times: [Int?]) -> Bool {
     passed = times[..(number + 1) * spacing]
     checkpoint.total == sum_of(passed)
       and checkpoint.excess_count == long_count(passed)
-      and follows_last_blank(passed, checkpoint.clear_from)
+      and follows_last_blank(passed, checkpoint.after_last_blank)
   }
 }
 
@@ -115,8 +115,13 @@ simd fn add_checkpoint(
     - blanks * blank_byte
     + excesses[last.excess_count..excess_count].sum(excess => Int(excess))
   last_blank = if blanks == 0 { none } else { since.find_last_where(byte => byte == blank_byte) }
-  clear_from = if last_blank is some(at) { u32(start + at + 1) } else { last.clear_from }
-  checkpoints.push(Checkpoint { total, excess_count, clear_from })
+  after_last_blank = if last_blank is some(at) {
+    u32(start + at + 1)
+  } else {
+    last.after_last_blank
+  }
+
+  checkpoints.push(Checkpoint { total, excess_count, after_last_blank })
 }
 
 // The times in some ranges, one range after another.
@@ -169,7 +174,7 @@ pub inline fn Seconds.prefetch_sum(self, start: Int, end: Int) {
   }
 }
 
-// Asks for the first of what `is_clear` will read for a range.
+// Asks for the first of what `has_blank` will read for a range.
 pub inline fn Seconds.prefetch_search(self, start: Int, end: Int) {
   if end - start <= window_size { return prefetch_lines(@bytes, start, start + window_size) }
   @checkpoints.prefetch(end / spacing)
@@ -187,28 +192,28 @@ inline fn prefetch_lines(bytes: [u8], start: Int, end: Int) {
 }
 
 // There's no blank from position `start` up to `end`.
-pub spec fn Seconds.has_times(self, start: Int, end: Int) -> Bool {
+pub spec fn Seconds.has_no_blank(self, start: Int, end: Int) -> Bool {
   every at, time in @all { not (start <= at < end and time is none) }
 }
 
-pub inline fn Seconds.is_clear(self, start: Int, end: Int) -> Bool {
+pub inline fn Seconds.has_blank(self, start: Int, end: Int) -> Bool {
   require 0 <= start <= end <= @size()
-  claim result == @has_times(start, end)
+  claim result == not @has_no_blank(start, end)
 
-  if end - start <= window_size { return not has_blank(@bytes, start, end) }
+  if end - start <= window_size { return has_blank_byte(@bytes, start, end) }
 
   // The checkpoints on either side of the end often settle it.
   passed = end / spacing
-  if passed > 0 and @checkpoints[passed - 1].clear_from > start { return false }
-  if @checkpoints.get(passed) is some(next) and next.clear_from <= end {
-    return next.clear_from <= start
+  if passed > 0 and @checkpoints[passed - 1].after_last_blank > start { return true }
+  if @checkpoints.get(passed) is some(next) and next.after_last_blank <= end {
+    return next.after_last_blank > start
   }
 
-  not has_blank(@bytes, max(start, passed * spacing), end)
+  has_blank_byte(@bytes, max(start, passed * spacing), end)
 }
 
 // This reads past the end if it can, which is faster than stopping there.
-inline fn has_blank(bytes: [u8], start: Int, end: Int) -> Bool {
+inline fn has_blank_byte(bytes: [u8], start: Int, end: Int) -> Bool {
   require 0 <= start <= end <= bytes.size
   claim result == bytes[start..end].has(blank_byte)
 
@@ -217,8 +222,8 @@ inline fn has_blank(bytes: [u8], start: Int, end: Int) -> Bool {
     invariant start <= at <= end and not bytes[start..at].has(blank_byte)
 
     window = bytes[at..at + window_size]
-    clear = masks.bitmask_x32(k => window[k] == blank_byte).trailing_zeros()
-    if at + window_size >= end or clear < window_size { return at + clear < end }
+    first_blank = masks.bitmask_x32(k => window[k] == blank_byte).trailing_zeros()
+    if at + window_size >= end or first_blank < window_size { return at + first_blank < end }
     at += window_size
   }
 
@@ -228,7 +233,7 @@ inline fn has_blank(bytes: [u8], start: Int, end: Int) -> Bool {
 // Adds up the seconds from position `start` up to `end`, if none of them is blank.
 pub inline fn Seconds.between(self, start: Int, end: Int) -> Int {
   require 0 <= start <= end <= @size()
-  claim if @has_times(start, end) { result == sum_of(@all[start..end]) }
+  claim if @has_no_blank(start, end) { result == sum_of(@all[start..end]) }
 
   if end - start <= spacing { return @add_up(start, end) }
   (first, last) = (start / spacing + 1, end / spacing)
@@ -240,7 +245,7 @@ pub inline fn Seconds.between(self, start: Int, end: Int) -> Int {
 // As `between`, but it reads every byte.
 inline fn Seconds.add_up(self, start: Int, end: Int) -> Int {
   require 0 <= start <= end <= @size()
-  claim if @has_times(start, end) { result == sum_of(@all[start..end]) }
+  claim if @has_no_blank(start, end) { result == sum_of(@all[start..end]) }
 
   proof adds_up(@bytes, @excesses, @all, start, end)
   own = @bytes[start..end]

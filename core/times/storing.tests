@@ -46,7 +46,7 @@ test "a sum may need more than 32 bits" {
   expect stored(List.filled(100_000, some(max_seconds))).between(0, 100_000) == 8_640_000_000
 }
 
-test "a range is clear just when none of its times is blank" (seed: u32) {
+test "a range has a blank just when one of its times is none" (seed: u32) {
   var rng = random.new(seed)
   share = [0.0, 0.002, 0.01, 0.1, 0.9, 1.0][rng.below(6)]
   size = rng.below(4) * spacing + [0, 1, spacing - 1, rng.below(spacing)][rng.below(4)]
@@ -60,7 +60,7 @@ test "a range is clear just when none of its times is blank" (seed: u32) {
       max(end - rng.between(1, 2 * window_size), 0),
       end,
     ] {
-      expect seconds.is_clear(start, end) == not times[start..end].has(none)
+      expect seconds.has_blank(start, end) == times[start..end].has(none)
     }
   }
 }
@@ -72,7 +72,7 @@ test "a lone blank is in just the ranges that include it, on either side of a ch
   edges = [0, blank, spacing, 2 * spacing, 3 * spacing, size].flat_map(at => [at - 1, at, at + 1])
   for start in edges {
     for end in edges.filter(end => 0 <= start <= end <= size) {
-      expect seconds.is_clear(start, end) == not (start <= blank < end)
+      expect seconds.has_blank(start, end) == (start <= blank < end)
     }
   }
 }
