@@ -98,7 +98,7 @@ inline fn longest_piece(
     return (Piece { start, end: start + 1, count: visits.count, is_thin: true }, 0)
   }
 
-  // If enough cars took a turn, then enough drove the stretch before it.
+  // If enough cars took a turn, then enough drove the straight part before it.
   var at = start, stop = route.size, taken: Size = 0
   for k, turn in turns {
     invariant taken == k and stop == route.size and visits.count >= min_passages

@@ -159,24 +159,25 @@ inline fn Records.ranks(self, exit: Exit, visits: Visits) -> (Int, Int) {
   runs.ranks(@bytes[exit.start..], exit.size, exit.shape, low, high)
 }
 
-// How many of the cars are left after some steps along `stretch`, which starts at their segment.
-pub spec fn Records.left(self, visits: Visits, stretch: [Segment], steps: Int) -> Int {
+// How many of the cars are left after some steps along a straight part of a route, which starts at
+// their segment.
+pub spec fn Records.left(self, visits: Visits, part: [Segment], steps: Int) -> Int {
   opaque
 
-  require 0 <= steps < stretch.size
+  require 0 <= steps < part.size
 
   summary = @summaries.get(visits.segment) else return visits.count
-  table = @table(summary) else return @left_without_table(visits, stretch, steps).count
+  table = @table(summary) else return @left_without_table(visits, part, steps).count
   table.left(@bytes, visits.cars(summary), steps)
 }
 
-spec fn Records.left_without_table(self, visits: Visits, stretch: [Segment], steps: Int) -> Visits {
-  require 0 <= steps < stretch.size
+spec fn Records.left_without_table(self, visits: Visits, part: [Segment], steps: Int) -> Visits {
+  require 0 <= steps < part.size
   decreases steps
 
   if steps == 0 { return visits }
-  before = @left_without_table(visits, stretch, steps - 1)
-  if @go_straight(before, stretch[steps]) returns after { return after }
+  before = @left_without_table(visits, part, steps - 1)
+  if @go_straight(before, part[steps]) returns after { return after }
   before
 }
 
@@ -184,61 +185,60 @@ spec fn Records.left_without_table(self, visits: Visits, stretch: [Segment], ste
 pub proof fn Records.left_ignores_the_rest(
   self,
   visits: Visits,
-  stretch: [Segment],
+  part: [Segment],
   other: [Segment],
   steps: Int,
 ) {
-  require 0 <= steps < min(stretch.size, other.size),
-    every at in 0..=steps { stretch[at] == other[at] }
-  claim @left(visits, stretch, steps) == @left(visits, other, steps)
-  claim @left(visits, stretch, 0) == visits.count
+  require 0 <= steps < min(part.size, other.size), every at in 0..=steps { part[at] == other[at] }
+  claim @left(visits, part, steps) == @left(visits, other, steps)
+  claim @left(visits, part, 0) == visits.count
 }
 
 inline fn Visits.cars(self, summary: Summary) -> reaches.Cars {
   reaches.Cars { start: @start, end: @end, count: @count, position: summary.position }
 }
 
-// Follows cars straight along `stretch`, which starts at their segment, for as long as `min_count`
-// of them are left. Returns the position in it that they reach, and their visits there.
+// Follows cars along a straight part of a route, which starts at their segment, for as long as
+// `min_count` of them are left. Returns the position in it that they reach, and their visits there.
 pub inline fn Records.drive(
   self,
   visits: Visits,
-  stretch: [Segment],
+  part: [Segment],
   min_count: Int,
 ) -> (Size, Visits) {
-  require stretch.size > 0
-  claim result.0 < stretch.size and result.1.count == @left(visits, stretch, result.0)
+  require part.size > 0
+  claim result.0 < part.size and result.1.count == @left(visits, part, result.0)
   claim if visits.count >= min_count { result.1.count >= min_count }
-  claim result.0 == stretch.size - 1
-    or (min_count > 0 and @left(visits, stretch, result.0 + 1) < min_count)
+  claim result.0 == part.size - 1
+    or (min_count > 0 and @left(visits, part, result.0 + 1) < min_count)
 
-  if stretch.size == 1 { return (0, visits) }
+  if part.size == 1 { return (0, visits) }
   summary = @summaries[visits.segment]
-  table = @table(summary) else return @drive_without_table(visits, stretch, min_count)
-  (steps, count) = table.drive(@bytes, visits.cars(summary), u8(stretch.size - 1), min_count)
-  (steps, Visits { ..visits, segment: stretch[steps], count })
+  table = @table(summary) else return @drive_without_table(visits, part, min_count)
+  (steps, count) = table.drive(@bytes, visits.cars(summary), u8(part.size - 1), min_count)
+  (steps, Visits { ..visits, segment: part[steps], count })
 }
 
 simd fn Records.drive_without_table(
   self,
   visits: Visits,
-  stretch: [Segment],
+  part: [Segment],
   min_count: Int,
 ) -> (Size, Visits) {
-  require stretch.size > 0
-  claim result.0 < stretch.size and result.1 == @left_without_table(visits, stretch, result.0)
+  require part.size > 0
+  claim result.0 < part.size and result.1 == @left_without_table(visits, part, result.0)
   claim if visits.count >= min_count { result.1.count >= min_count }
-  claim result.0 == stretch.size - 1
-    or @left_without_table(visits, stretch, result.0 + 1).count < min_count
+  claim result.0 == part.size - 1
+    or @left_without_table(visits, part, result.0 + 1).count < min_count
 
   var reached = visits
-  for at in 1..stretch.size {
-    further = @go_straight(reached, stretch[at])
+  for at in 1..part.size {
+    further = @go_straight(reached, part[at])
     if further.count < min_count { return (at - 1, reached) }
     reached = further
   }
 
-  (stretch.size - 1, reached)
+  (part.size - 1, reached)
 }
 
 // Returns the visits to `next`, which is straight ahead, by the cars that took no exit.

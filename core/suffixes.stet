@@ -1,5 +1,5 @@
 // Sorts the suffixes of a text in linear time, by induced sorting (SA-IS, by Nong, Zhang and Chan).
-// Trips share long stretches, and a sort that compared them would read each stretch many times.
+// Trips share long parts, and a sort that compared them would read each part many times.
 //
 // A suffix is *rising* if it's less than the one after it, and otherwise *falling*. A *valley* is a
 // rising suffix that follows a falling one. The order of the valleys gives the order of the rest.
@@ -20,14 +20,14 @@ pub fn sort_suffixes(text: [u32], alphabet_size: Size) -> List<u32> {
   valleys = find_valleys(text)
   var order = List.filled(text.size, u32(0))
 
-  // Inducing from unsorted valleys sorts them by their stretch, which runs to the next valley.
+  // Inducing from unsorted valleys sorts them by their *span*, which runs to the next valley.
   var sorted_valleys = List<u32>()
   sorted_valleys.reserve_exact(valleys.size)
   induce(text, bounds, valleys, edit order, valley => sorted_valleys.push(valley))
   sorted_valleys.reverse()
 
-  // Ties are settled by sorting a text of the stretches' ranks, which is at most half as long.
-  (ranks, rank_count) = rank_stretches(text, valleys, sorted_valleys, edit order)
+  // Ties are settled by sorting a text of the spans' ranks, which is at most half as long.
+  (ranks, rank_count) = rank_spans(text, valleys, sorted_valleys, edit order)
   if rank_count < valleys.size {
     for at, number in sort_suffixes(ranks, rank_count) { sorted_valleys[at] = valleys[number] }
   }
@@ -110,15 +110,15 @@ fn put_at_end(edit order: [u32], edit end: u32, suffix: u32) {
   order[end] = suffix
 }
 
-// Returns the rank of each valley's stretch, in the text's order, and how many ranks there are.
-fn rank_stretches(
+// Returns the rank of each valley's span, in the text's order, and how many ranks there are.
+fn rank_spans(
   text: [u32],
   valleys: [u32],
   sorted_valleys: [u32],
   edit scratch: [u32],
 ) -> (List<u32>, Size) {
   // Valleys are never adjacent, so each has a slot at half its position. It holds the last position
-  // of the stretch at first, and then its rank.
+  // of the span at first, and then its rank.
   for at, valley in valleys {
     scratch[valley / 2] = valleys.get(at + 1) else u32(text.size - 1)
   }
@@ -130,11 +130,11 @@ fn rank_stretches(
       scratch.prefetch(later / 2)
     }
 
-    // The last stretch may tie with another. Its suffix is then the lesser, as is that of its rank.
-    stretch = text[valley..Int(scratch[valley / 2]) + 1]
-    if stretch != previous { rank_count += 1 }
+    // The last span may tie with another. Its suffix is then the lesser, as is that of its rank.
+    span = text[valley..Int(scratch[valley / 2]) + 1]
+    if span != previous { rank_count += 1 }
     scratch[valley / 2] = rank_count - 1
-    previous = stretch
+    previous = span
   }
 
   (valleys.map(valley => scratch[valley / 2]), rank_count)

@@ -61,10 +61,10 @@ pub fn City.junction(self, number: Int) -> Junction {
 
 fn City.exits_of(self, at: Junction) -> [Segment] { @exits[at.y * @width + at.x] }
 
-// Returns the segments along some stretches, each of which is a heading and a number of blocks.
-pub fn City.route(self, start: Junction, stretches: [(Heading, Int)]) -> List<Segment> {
+// Returns the segments along some legs, each of which is a heading and a number of blocks.
+pub fn City.route(self, start: Junction, legs: [(Heading, Int)]) -> List<Segment> {
   var route = List<Segment>(), at = start
-  for (heading, blocks) in stretches {
+  for (heading, blocks) in legs {
     for _ in 0..blocks {
       segment = @exits_of(at).first_where(exit => @headings[exit] == heading)
       route.push(segment else panic("the route leaves the city"))

@@ -14,7 +14,7 @@ test "every segment is given a time under four minutes" (seed: u32) {
   expect seconds.size == trip.size and seconds.all(time => 0 <= time < 240)
 }
 
-test "a route follows its stretches" {
+test "a route follows its legs" {
   town = City(3, [Junction { x: 0, y: 0 }])
   route = town.route(Junction { x: 0, y: 0 }, [(:east, 2), (:south, 1)])
   expect route.map(segment => town.roads[segment].to) == [1, 2, 5]
