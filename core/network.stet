@@ -12,6 +12,10 @@ pub const outside: Segment = 0xffff_ffff
 // A road whose junctions have been numbered in 32 bits, so that more roads stay in the cache.
 pub data Link { from: u32, to: u32 }
 
+// What a Link takes in a list. A new field can change this, and
+// `size_in_bytes` is wrong until it's brought up to date, as tests/size.tests would show.
+pub const link_bytes = 8
+
 // One road leads to another in the links exactly when it does in the roads.
 pub spec fn connect_alike(roads: [Road], links: [Link]) -> Bool {
   links.size == roads.size and every a in 0..roads.size {

@@ -24,6 +24,10 @@ pub const padding = block_size
 // A table starts at byte `at`, and is for the `stretch_count` stretches from number `first` on.
 pub data Table { at: Offset, first: u32, stretch_count: u32, street_size: u16, is_wide: Bool }
 
+// What a Table takes in a list, with its padding. A new field can change this, and
+// `size_in_bytes` is wrong until it's brought up to date, as tests/size.tests would show.
+pub const table_bytes = 24
+
 // The last checkpoint is at the end of the street's stretches, unless the one before is near
 // enough.
 inline fn Table.checkpoint_count(self) -> Int { (Int(@stretch_count) + window_size) / spacing }

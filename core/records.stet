@@ -19,7 +19,7 @@ part writing
 import parallel
 import ./layout { District, Layout }
 import ./network { Segment }
-import ./reaches { Table }
+import ./reaches { Table, table_bytes }
 import ./runs { Offset, Run, Shape }
 import ./table_or_first { TableOrFirst }
 
@@ -32,7 +32,9 @@ const prefetched_lines = 8
 // `summaries` has an item for each segment. Those that nobody drove share an empty record.
 pub type Records { summaries: List<Summary>, tables: List<Table>, bytes: List<u8> }
 
-pub fn Records.size_in_bytes(self) -> Int { 20 * @summaries.size + 24 * @tables.size + @bytes.size }
+pub fn Records.size_in_bytes(self) -> Int {
+  summary_bytes * @summaries.size + table_bytes * @tables.size + @bytes.size
+}
 
 // What a route needs to start on a segment, or to go straight on from it. These are kept apart from
 // the records so that more of them stay in the cache.
@@ -47,6 +49,10 @@ type Summary {
   start_high: u8 = 0,
   start_low: u32 = 0,
 }
+
+// What a Summary takes in a list, with its padding. A new field can change this, and
+// `size_in_bytes` is wrong until it's brought up to date, as tests/size.tests would show.
+const summary_bytes = 20
 
 inline fn Summary.start(self) -> Offset { (Int(@start_high) << 32) + @start_low }
 
@@ -129,11 +135,10 @@ pub inline fn Records.turn(self, visits: Visits, exit: Exit, next: Segment) -> V
 
 // Of the stretches from number `first` on, some took a turn. Returns the first that they began.
 pub inline fn Records.first_after_turn(self, first: u32, segment: Segment, next: Segment) -> u32 {
-  @turn(
-    Visits { segment, start: first, end: first, count: 0 },
-    @find_exit(segment, next),
-    next,
-  ).start
+  // A turn moves a range's start past the earlier cars that took it, whatever is in the range. Only
+  // that start is wanted, so an empty range at `first` will do.
+  empty = Visits { segment, start: first, end: first, count: 0 }
+  @turn(empty, @find_exit(segment, next), next).start
 }
 
 // What `find_exit` and `turn` return. They're given names for recursive specs, which need a value

@@ -5,7 +5,9 @@ part proofs/routes
 
 import masks
 import cpu/simd
-import ./network { Link, RouteError, Segment, check_route, is_drivable, is_first_fault, outside }
+import ./network {
+  Link, RouteError, Segment, check_route, is_drivable, is_first_fault, link_bytes, outside,
+}
 
 // A route's steps are tested a row at a time, and a block's turns are gathered into one u64.
 const row_size = 16
@@ -25,7 +27,7 @@ pub fn Network.new(take links: List<Link>, take ahead: List<Segment>) -> Network
   Network { links, ahead }
 }
 
-pub fn Network.size_in_bytes(self) -> Int { 8 * @links.size + 4 * @ahead.size }
+pub fn Network.size_in_bytes(self) -> Int { link_bytes * @links.size + 4 * @ahead.size }
 
 // A car that drives from one segment to the other stays on its street.
 pub spec fn is_straight(ahead: [Segment], from: Segment, to: Segment) -> Bool {

@@ -5,7 +5,8 @@
 import ./network { Segment, outside }
 import ./turns { Turn }
 
-// A place within a street fits in a byte.
+// A position within a street has to fit in seven bits, since `byte_for` in times/tally.stet keeps a
+// flag in the same byte. README.md gives this number too, as the distance between cuts.
 pub const max_street_size = 128
 
 pub type Streets {

@@ -48,6 +48,8 @@ pub fn Ascending.new(numbers: [u32], most: u32) -> Ascending {
     return Ascending { low_bits: 0, lows: Packed([], 0), marks: [], earlier: [] }
   }
 
+  // This is log2 of the average gap, rounded down, which leaves one or two buckets for each number.
+  // Another low bit would cost a bit for each number, and save less than that in buckets' marks.
   low_bits = (most / numbers.size / 2).bit_width()
   last_bucket = Int(most) >> low_bits
   var marks = List.filled((numbers.size + last_bucket) / 64 + 1, u64(0))

@@ -26,6 +26,10 @@ pub const lookahead = 8
 // the last blank start.
 data Checkpoint { total: Int = 0, excess_count: u32 = 0, after_last_blank: u32 = 0 }
 
+// What a Checkpoint takes in a list. A new field can change this, and
+// `size_in_bytes` is wrong until it's brought up to date, as tests/size.tests would show.
+const checkpoint_bytes = 16
+
 pub type Seconds {
   bytes: List<u8> = [],
   excesses: List<u32> = [],
@@ -82,7 +86,7 @@ pub fn Seconds.new() -> Seconds {
 pub fn Seconds.size(self) -> Size { @bytes.size }
 
 pub fn Seconds.size_in_bytes(self) -> Int {
-  @bytes.size + 4 * @excesses.size + 16 * @checkpoints.size
+  @bytes.size + 4 * @excesses.size + checkpoint_bytes * @checkpoints.size
 }
 
 pub inline fn Seconds.push(edit self, time: Int?) {

@@ -26,6 +26,8 @@ inline fn is_first(byte: u8) -> Bool { (byte & 1) == 1 }
 // For each position, how many of the stretches before some rank reach at least that far.
 type Checkpoint = [u32; max_street_size]
 
+const checkpoint_bytes = 4 * max_street_size
+
 pub type Tally {
   // A byte for each stretch, and then zeros to fill the last block.
   pub readonly bytes: List<u8>,
@@ -94,7 +96,7 @@ fn counts_from(stopped: [u32], bytes: ProofOnly<List<u8>>) -> Checkpoint {
 }
 
 pub fn Tally.size_in_bytes(self) -> Int {
-  @bytes.size + 4 * max_street_size * @checkpoints.size + 4 * @earlier_firsts.size
+  @bytes.size + checkpoint_bytes * @checkpoints.size + 4 * @earlier_firsts.size
 }
 
 inline fn count_reaching(bytes: [u8], position: u8) -> Int {
