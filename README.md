@@ -1,8 +1,11 @@
 # tripindex
 
-A compressed index of car trips, as a Stet package. Give it trips as lists of road segments, and it says how many drove an exact route, where they went next, and how to divide a route into well-traveled pieces. Give it their times too, and it estimates how long a journey takes.
+This Stet package keeps car trips in a compressed index. Give it trips as lists of road segments, and it says how many drove an exact route, where they went next, and how to divide a route into well-traveled pieces. Give it their times too, and it estimates how long a journey takes from the cars that really drove it.
 
-Add it to a program with `stet add PATH_TO_THIS_FOLDER dispatch/tripindex`.
+Its answers are about passages. A *passage* is one time that a trip drove every segment of a route consecutively, so a trip that drives the route twice makes two. A passage is *timed* if its trip has a time for each of the passage's segments, and its *time* is the sum of those, first and last included.
+
+## Estimating a journey
+Add the package to a program with `stet add PATH_TO_THIS_FOLDER dispatch/tripindex`. Then give a builder your roads and trips, finish it, and ask the index about a route. This program prints the lines that follow it.
 
 ```stet
 import dispatch/tripindex { Builder, Road }
@@ -56,13 +59,18 @@ about 130 s in all
 
 **A total of several pieces' percentiles only approximates the journey's own percentile.** The pieces' times may come from different cars, and a car that's slow on one piece needn't be slow on the next.
 
+For a larger example, the demo simulates 20,000 timed trips in a small city, draws a route's pieces on a map, and shows its estimate:
+
+    stet build demo/main.stet -o tmp/demo && tmp/demo
+
+## Leaving a time blank
 To leave a time blank, such as where a van stopped to deliver, write `none` in its place:
 
 ```stet
 builder.add_partly_timed([0, 1, 2], [10, none, 30])
 ```
 
-That trip gives route 0 the time 10 and route 2 the time 30. It gives no time to a route that includes segment 1, but still counts as a passage there. A time of 0 is an ordinary time, and not a blank.
+That trip gives route 0 the time 10 and route 2 the time 30, but gives no time to a route that includes segment 1. A time of 0 is an ordinary time, and not a blank. A trip with only blanks is the same as an untimed one.
 
 Blanks have four effects that may surprise you:
 - **A passage that includes a blank counts as a passage, but isn't timed.** So it's in `count`, next turns and `divide`, but not in `timed_count`, `times`, percentiles or an estimate's counts.
@@ -70,13 +78,7 @@ Blanks have four effects that may surprise you:
 - **One blank may slow questions about times throughout the index,** because passages then have to be read to be counted.
 - **An estimate may take seconds for many laps that each have a blank.** For 10,000 trips of 50 laps of 20 segments, that of a whole trip takes 0.5 to 1.7 s, depending on the machine.
 
-The demo simulates 20,000 timed trips in a small city, draws a route's pieces on a map, and shows its estimate:
-
-    stet build demo/main.stet -o tmp/demo && tmp/demo
-
 ## The calls
-A *passage* is one time that a trip drove every segment of a route consecutively. A trip that drives the route twice makes two. A passage is *timed* if its trip has a time for each of the passage's segments, and its *time* is the sum of those, first and last included.
-
 | Call | What it does |
 |-|-|
 | `Builder(roads)` | Starts an index of a road network. |
@@ -98,50 +100,44 @@ A trip or a route is refused with a `RouteError` if it's empty, names an unknown
 
 `add_timed` and `add_partly_timed` fail with the first of these that applies: a `RouteError`, the `TimeError` `wrong_count`, the `TimeError` `out_of_range` with the first such position, and `Full`. A blank counts toward the number of times and the position. A percentile outside 0 to 100 is refused with `BadPercentile`, but a faulty route is reported first.
 
-## How it works
-Each segment has a record of the turns that were taken from it, as runs of cars that are ordered by the roads that led there (core/records.stet, core/runs.stet). That's a graph form of the Burrows-Wheeler transform. A route's passages are one range of those cars, and each turn narrows it to a range on the next segment.
+## What's proved, and what's only tested
+The proofs cover how trips are checked and stored, and how pieces, percentiles and totals are worked out from a route's counts and times. **That those counts and times, and the next turns, are the true ones is only tested.**
 
-Most steps of a trip go straight on, so the index does no work for those:
-- The builder learns *streets*, which are chains of segments that most cars follow (core/streets.stet). It keeps only the turns that leave one, which is about a tenth of a city trip's steps.
-- A car keeps its number all along a street. So a record only has runs for the cars that turned off or ended, and going straight on leaves a range as it is.
-- A street also has a table of how far each car drove along it, which says at once how many of a range are left (core/reaches.stet). It takes two fifths of the index, and makes questions about five times faster. It's left out where trips repeat so much that it would dwarf the runs.
+### Proved
+These hold for every call that returns.
 
-Times are kept apart from the records. Each timed trip's seconds stay in the order that it drove them, in a byte each, with a running total now and then (core/times/storing.stet). For each street that the trip drove, lists have the car's number there, how far it drove and where its seconds are (core/times/lists.stet). So a route's range of cars leads straight to its timed passages. Trips' seconds are in the order of where they started, so that finding them takes only a few bits for a trip's first street.
+- **Accepting trips.** A trip is accepted exactly when it has none of the faults above and there's room. Otherwise it's refused for its first fault, with the right position, and the builder stays as it was. The roads, the trips and their segments never add up to more than the `capacity`.
+- **Keeping trips.** The builder keeps every accepted trip's segments, in order and apart from other trips. It stores the seconds and blanks as they were given, unless all are blank, and earlier ones don't change.
+- **Refusing questions.** `follow`, `divide` and `estimate` refuse a route exactly when it's empty, disconnected or has an unknown segment, and name its first fault. That check never panics. A percentile is refused exactly when it's outside 0 to 100, and a faulty route is reported first.
+- **Next turns.** The turns are listed in the order given above, each has a count above 0, and they add up to the route's count together with the trips that ended. Going straight on is counted as whatever is left, so this doesn't show that the cars went where it says.
+- **Divisions.** The pieces cover the route in order, with no gap or overlap, and each has the count that `follow` gives for it. A piece is thin exactly when that's below the minimum, and then it's one segment. Any other piece but the last would have too few with one more segment. If `follow`'s counts are true, no other division has fewer pieces, or gets further along the route in the same number.
+- **Percentiles.** `times` gives the shortest first. `time_at` gives the shortest of them that at least that percentage don't exceed, and none only if there are no times.
+- **Estimates.** An estimate's pieces meet those rules for a division, going by `timed_count`. Each piece's time is what `time_at` gives for that piece alone. There's a total exactly when every piece has a time, and it's their sum.
 
-A blank is one of a byte's values, and each running total also notes where the last blank was. So it's quick to tell whether a passage includes one, and then it's left out.
+Some parts of the index are also proved by themselves, for whatever data they're given. The stored seconds keep their values when they're reordered, give the exact sum of a range that has no blank, and say exactly whether it has one. The filter that uses them drops just the ranges that do. A turn's runs of cars, if they were given in order, say exactly how many have a number below any limit. A street's table, and the tally of timed cars, say exactly how many of a range reach each segment. [INTERNALS.md](INTERNALS.md) describes those parts.
 
-`finish`, and now and then `add`, use all cores. Cars are sorted by their last few turns (core/sorting.stet), or by a slower suffix sort that takes linear time if many trips are alike for dozens of turns (core/transform.stet).
+### Only tested
+- Counts, next turns, pieces, times and estimates agree with a plain version that reads every trip, in random worlds with and without blanks. Counts, turns and pieces also do in every world of up to two trips of up to three segments on three roads.
+- So only tests show that `finish` builds the right index, that a question reads the right part of it, and that no turn is listed twice. The same goes for seconds staying with their own trip, and for a route's times leaving out just the passages with a blank.
+- The order in which trips were added changes no answer, nor the index's size.
+- `size_in_bytes` is exactly the memory that a copy of the index asks for. The allocator rounds each large list up, which can take a few MB more.
+- The limit and the formula for memory, below, hold on a million trips of each of 22 shapes, and the formula holds for laps of a short ring.
+- Scripts check the answers on up to a million trips, with and without times and blanks, and that one passage is found quickly among millions of other cars.
+- The capacity is 2^32 - 1. One script fills an index to its last place with laps of a ring, and checks its answers. slow/capacity.stet does so with times, but takes about 10 GB, so it's run by hand. No other test has an index of more than 150 MB, and none has more than a few million cars on one segment.
+- The index checks itself as it runs, with about 385 guards on its positions and arithmetic and a few checks of its own layout. A call panics if one of those fails, and only tests show that none does.
 
-## Speed
-These times are from a shared x86-64 machine with four cores, and vary by a fifth from run to run. bench/load.stet indexes a million trips on 39,600 roads, and asks all three questions about 300,000 routes of 5 to 100 segments:
+## Memory
+A million simulated city trips, of 68 million segments in all, make an index of 20 MB, or 119 MB with their times. Trips that seldom go straight on hardly compress. [INTERNALS.md](INTERNALS.md) explains how the index works, and has the measurements of its speed and size.
 
-| Add | Finish | Ask | Index | Peak memory while building |
-|-:|-:|-:|-:|-:|
-| 0.26 s | 0.14 s | 0.49 s | 20 MB | 91 MB |
+**On a million timed trips whose segments each take under four minutes, times add at most three bytes a segment, blank or not, if the trips average at least five segments and make at most three turns for every eight segments.**
 
-bench/main.stet takes the number of trips and the city's width, and asks about routes of up to 20 segments:
+Here a turn is defined by the traffic. A step from one segment to the next is a *turn* if either of these is true:
+- It isn't both the commonest way out of the first segment and the commonest way into the second. Ties go to the higher-numbered segment.
+- It crosses a *cut*. The index cuts a chain of commonest ways after every 128 segments, counting from its start. It cuts a ring of them just before its lowest-numbered segment, and treats it as a chain from there.
 
-| Trips | Roads | Segments driven | Index | Build | Count a route | Count by reading every trip |
-|-:|-:|-:|-:|-:|-:|-:|
-| 100,000 | 9,800 | 3.4 million | 2 MB | 0.03 s | 0.2 µs | 4 ms |
-| 1,000,000 | 39,600 | 68 million | 20 MB | 0.3 s | 0.3 µs | 75 ms |
-| 3,000,000 | 159,200 | 411 million | 110 MB | 2.1 s | 0.6 µs | 500 ms |
+On busy roads where most cars go straight on, those are about the turns that a map shows, but quiet roads have more. Laps of a short ring have more too. If trips drive 1, 0 five times around a ring of two roads, each step into road 0 crosses the cut, so they make five turns in ten segments. The limit doesn't cover them, and a million of them take 32.7 MB for their times.
 
-    stet build bench/main.stet -o tmp/bench && tmp/bench 1000000 100
-
-Three kinds of input cost much more than those. bench/odd.stet times an example of each.
-- **Trips that seldom go straight on** hardly compress. Random walks on a grid take about 3 bytes a segment, and just over 4 where each road is driven 100,000 times, which is more than plain lists take.
-- **Trips that are alike for very many turns** make the whole index use the slower sort, on one core. One shuttle that circles a block 500 times takes `finish` on a million city trips from 0.14 s to 1.6 s, and doubles its peak memory.
-- **A segment that trips left in very many different ways** has its exits tried one by one, at about 15 ns each. `next_turns` does that for a route that ends there. So do `follow` and `divide` for one that goes straight through, if the street has no table. With 70,000 exits, a call takes about 1 ms.
-
-### The memory that times take
-**On a million timed trips whose segments each take under four minutes, times add at most three bytes a segment, blank or not, if the trips:**
-- **average at least five segments, and**
-- **make at most three turns for every eight segments.**
-
-To count turns before you build, count how often your trips step from each segment to each other one. A step is a *turn* unless it's both the commonest way out of the first segment and the commonest way into the second, with ties going to the higher-numbered segment. A step that crosses a *cut* is a turn too. A chain of commonest ways is cut after every 128 segments, counting from its start. A ring of them is cut just before its lowest-numbered segment, and is a chain from there, so every lap of a ring has a turn. On busy roads where most cars go straight on, those are the turns that a map shows. On roads that only a few trips drive, there are more: about a fifth more in the worst grids that were tried.
-
-For these or any other trips, times add at most:
+For any trips at all, times add no more than this formula gives:
 
 | For each | Bytes |
 |-|-:|
@@ -152,99 +148,3 @@ For these or any other trips, times add at most:
 - A turn's 4 bytes are for up to 8 million segments in all. Each doubling beyond that adds an eighth of a byte, so it's 4.25 at 25 million.
 - If only one trip in n is timed, count just those trips, but find the commonest ways from them all. Add (3 + log2 n) / 8 bytes for each trip and each turn, which is 0.8 at one in ten.
 - A segment that takes 254 seconds or more adds four more bytes, and the first timed trip adds about 100.
-
-The scripts in test/ count turns in that way, and measure these for a million trips each:
-
-| Trips | Bytes a segment, with or without blanks |
-|-|-:|
-| The simulated drivers, in a city 100 junctions wide | 1.44 |
-| The same at widths 13, 9 and 8 | 2.00, 2.13, 2.23 |
-| Their first five segments, at width 100 | 1.81 |
-| Ten legs of 1 to 4 blocks | 2.65 |
-| Five segments, turning at three junctions in eight | 2.56 to 2.81 |
-| One segment | 2.41 |
-| Five segments, turning at 45% of junctions, on quiet roads | 3.13 |
-| Eight segments, turning left or right at every junction | 3.29 |
-
-### The speed of times
-An index with no timed trips has the size and the speed above, and counts, next turns and divisions never read the times. bench/times.stet builds a million city trips whose segments each take under four minutes, and asks about routes of up to 20 segments:
-
-| Roads | Trips timed | Blanks | Add | Finish | Index | Timed count | Times, or a percentile | Estimate |
-|-:|-:|-:|-:|-:|-:|-:|-:|-:|
-| 39,600 | none | | 0.15 s | 0.08 s | 20 MB | | | |
-| 39,600 | a tenth | none | 0.15 s | 0.12 s | 30 MB | 0.4 µs | 3 µs | 20 µs |
-| 39,600 | all | none | 0.3 s | 0.5 s | 119 MB | 0.4 µs | 26 µs | 90 µs |
-| 39,600 | all | 1 in 30 | 0.45 s | 0.45 s | 119 MB | 19 µs | 24 µs | 190 µs |
-| 624 | all | none | 0.08 s | 0.15 s | 21 MB | 0.2 µs | 22 µs | 50 µs |
-| 624 | all | 1 in 30 | 0.1 s | 0.15 s | 21 MB | 15 µs | 25 µs | 120 µs |
-
-    stet build bench/times.stet -o tmp/times && tmp/times 1000000 100 1
-    tmp/times 1000000 100 1 30
-
-- Once a route has been followed, each timed passage takes 10 to 50 ns, even on a long route. `time_at` finds the times anew on each call, so for many percentiles of a busy route, get `times` once.
-- Timing all of a million trips about doubles the peak memory of the program that builds them.
-- `estimate` follows each piece several times, so it pays for a segment with very many exits as often.
-
-A trip with only blanks is stored as an untimed one. These costs begin with the first blank in any other:
-- `timed_count` reads each of the route's passages by trips that have any time, at 5 to 20 ns each.
-- `estimate` reads a part's passages until it has found enough timed ones. So it reads them all for a busy segment that nearly every trip leaves blank.
-
-## What's proved, and what's tested
-The proofs cover how trips are checked and stored, and how pieces, percentiles and totals are worked out from a route's counts and times. **That those counts and times, and the next turns, are the true ones is only tested.** That includes:
-- that `finish` builds the right index from the stored trips, and that a question reads the right part of it
-- that stored seconds stay with the trip that they came with
-- that a route's times leave out just the passages with a blank, so that a blank never counts as 0 seconds and costs a trip none of its other times
-
-### Proved
-These hold for every call that returns.
-
-Adding trips:
-- A trip is accepted exactly when it isn't empty, its segments are known and connected, and there's room. If it comes with times, it also needs a blank or a time from 0 to 86,400 for each segment.
-- A trip is refused for its first fault, in the order given above, and the error has the right position, counting blanks. `Full` is only given for a trip that has no fault.
-- A refused trip leaves the builder as it was.
-- The builder keeps every accepted trip's segments, in order and apart from other trips.
-- An accepted trip's seconds and blanks are stored as they were given, and earlier ones don't change. A trip with only blanks stores none.
-- Each trip takes one place for itself and one for each segment, and these and the roads never exceed the `capacity`. That the capacity is 2^32 - 1 is only tested.
-
-Refusing routes:
-- `follow`, `divide` and `estimate` refuse a route exactly when it's empty, disconnected or has an unknown segment, going by the roads that the builder was given. The error names the first fault and its position.
-- The check of a trip or a route never panics.
-
-Next turns:
-- The turns and the trips that ended add up to the count. Going straight on is counted as whatever is left, so this doesn't show that the cars went where it says.
-- Every turn that's listed has a count above 0, with the most common first and then by segment. That none is listed twice is only tested.
-
-Divisions:
-- The pieces cover the route in order, with no gap or overlap. A piece is thin exactly when its count is below the minimum, and a thin piece is one segment.
-- A piece's count is the one that `follow` gives for it. Unless it's thin or the last, one more segment would leave it with too few passages.
-- If `follow`'s counts are true, then no other division has fewer pieces, or gets further along the route in the same number (proved.stet).
-
-Percentiles and estimates:
-- `times` gives the shortest first. `time_at` gives the shortest of them that at least that percentage don't exceed, and none only if `times` is empty.
-- `time_at` and `estimate` refuse a percentile exactly when it's outside 0 to 100. `estimate` reports a faulty route first.
-- An estimate's pieces meet all of the rules above for a division, going by `timed_count`.
-- Each piece's time is what `time_at` gives for that piece alone. There's a total exactly when every piece has a time, and it's their sum.
-
-Five parts of the index are proved by themselves, for whatever data they're given:
-- The stored seconds give the exact sum of any range that has no blank. Putting ranges of them in another order keeps each range's times.
-- They say exactly whether a range has a blank, and the filter that uses them drops just the ranges that do.
-- A turn's runs of cars, if they were given in order, say exactly how many of those cars have a number below any limit.
-- A street's table says exactly how many of a range of its cars reach each segment.
-- So does the tally of timed cars. That it then lists just those cars is only tested.
-
-### Checked at run time
-A call panics if one of these checks fails. Only tests show that none does, even in `add` once a trip has passed its own check.
-- Every segment has exactly one place among the streets, and connects to the one that's straight ahead of it. That's checked each time that streets are chosen, but the list of where each street starts and ends is only tested.
-- A change of streets finds each turn that it needs, and fills exactly the space that it measured.
-- The compressed code's indexes are in range, and its arithmetic doesn't overflow. `stet add` reports about 380 such guards.
-
-### Only tested
-- Counts, next turns and the trips that ended agree with a plain version that reads every trip (tests/plain.tests). So do the pieces' counts and their number. The tests try random worlds, and every world of up to two trips of up to three segments on three roads.
-- A route's times are exactly those of its timed passages, each from one car, and `timed_count` is their number. These and estimates are compared with the plain version in random worlds, with and without blanks.
-- Both sorts put the cars in order of their whole history.
-- The order in which trips were added changes no answer, nor the index's size.
-- `size_in_bytes` is exactly the memory that a copy of the index asks for. The allocator rounds each large list up, which can take a few MB more.
-- The scripts test/memory_*.stet check the limit of three bytes, and the formula, on a million trips of each of 22 shapes. Some are at the limit's edge, and some are drawn at random.
-- test/large.stet checks answers on up to a million trips, including those for every route of a few sizes that was driven.
-- The scripts test/times_*.stet check times and estimates on up to a million city trips, that times add at most three bytes a segment there, and that one passage is found quickly among millions of other cars. They do so both without blanks and with one time in thirty blank.
-- test/capacity.stet fills an index to its last place with laps of a ring, and checks its answers. slow/capacity.stet does so with times and with a blank, and takes about 10 GB, so it's run by hand. No other test has an index of more than 150 MB, and none has more than a few million cars on one segment.
