@@ -47,10 +47,8 @@ fn StretchEnds.new(stretches: [Stretch], last_end: u32) -> StretchEnds {
 }
 
 fn stored_ends(stretches: [Stretch], are_first: Bool) -> List<u32> {
-  stretches.filter_map(stretch => if stretch.is_first == are_first {
-    stretch.end - 1
-  } else {
-    none
+  stretches.filter_map(stretch => {
+    if stretch.is_first == are_first { stretch.end - 1 } else { none }
   })
 }
 
