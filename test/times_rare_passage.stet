@@ -1,5 +1,6 @@
 // Checks that one timed passage is found quickly among millions of other cars.
 
+import parallel
 import tripindex { Builder, Road }
 import ./support/check { check }
 
@@ -21,7 +22,6 @@ fn rare_passage(has_blanks: Bool) {
 
   builder.add_timed([0, 1, 2], [3, 4, 5])
   index = builder.finish()
-  for _ in 0..300_000 {
-    check(index.estimate([0, 1, 2], 1, 50).total == 12, "a rare passage")
-  }
+  totals = parallel.filled_by(300_000, _ => index.estimate([0, 1, 2], 1, 50).total)
+  check(totals.all(total => total == 12), "a rare passage")
 }
